@@ -1,0 +1,3 @@
+# holdcheck
+
+Checks an aircraft's container load plan at every step of loading and unloading.
