@@ -1,0 +1,20 @@
+// The aircraft and its hold, as the aircraft file gives them.
+import json { Json }
+import ./geometry { Space }
+import ./units { Coordinate, Weight }
+
+pub data Aircraft is Json {
+  weight_kg: Weight,  // everything but the cargo
+  cg_m: Coordinate,   // where that weight acts, along x
+  cg_range_m: Range,
+  positions: Map<Text, Position>,
+}
+
+// Where the center of gravity may be. Both limits are allowed.
+pub data Range is Json { forward: Coordinate, aft: Coordinate }
+  where forward <= aft, "can't have `forward` behind `aft`"
+
+// A place for one container, whose weight acts at `arm_m` along x. Positions may overlap, as a
+// pallet's does the two container positions that it replaces.
+pub data Position is Json { max_weight_kg: Weight, arm_m: Coordinate, space_m: Space }
+  where space_m.x.from <= arm_m <= space_m.x.to, "must have `arm_m` within its space's x"

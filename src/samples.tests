@@ -1,0 +1,32 @@
+// Sample values that several modules' tests share.
+import ./aircraft { Position }
+import ./cargo { Container, Dimensions, Stowage, Stowed }
+import ./geometry { Space, Span }
+import ./units { Coordinate, Weight }
+
+// Takes 1000 kg, and is 2 m long, 1.5 m wide and 1 m high, with its middle at `arm`.
+pub fn position_at(arm: Coordinate) -> Position {
+  Position {
+    max_weight_kg: 1000,
+    arm_m: arm,
+    space_m: Space {
+      x: Span { from: arm - 1, to: arm + 1 },
+      y: Span { from: 0, to: 1.5 },
+      z: Span { from: -1, to: 0 },
+    },
+  }
+}
+
+// Exactly fills a sample position.
+pub fn container_of(weight: Weight?, classes: [Text] = []) -> Container {
+  Container { weight_kg: weight, size_m: Dimensions { length: 2, width: 1.5, height: 1 }, classes }
+}
+
+pub fn stowed_at(arm: Coordinate, container: Container) -> Stowed {
+  Frozen.of(Stowage {
+    name: "C{arm}",
+    container,
+    position_name: "P{arm}",
+    position: position_at(arm),
+  })
+}
