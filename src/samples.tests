@@ -1,5 +1,5 @@
 // Sample values that several modules' tests share.
-import ./aircraft { Position }
+import ./aircraft { Aircraft, Position, Range }
 import ./cargo { Container, Dimensions, Stowage, Stowed }
 import ./geometry { Space, Span }
 import ./units { Coordinate, Weight }
@@ -29,4 +29,13 @@ pub fn stowed_at(arm: Coordinate, container: Container) -> Stowed {
     position_name: "P{arm}",
     position: position_at(arm),
   })
+}
+
+// Weighs 9000 kg at 20 m, and may balance from 19 m to 21 m. It has a position every 2 m, from P2
+// to P38, each named for its arm.
+pub fn sample_aircraft() -> Aircraft {
+  var positions = Map<Text, Position>()
+  for arm in 2..=38 by 2 { positions["P{arm}"] = position_at(Coordinate(arm)) }
+
+  Aircraft { weight_kg: 9000, cg_m: 20, cg_range_m: Range { forward: 19, aft: 21 }, positions }
 }

@@ -1,0 +1,79 @@
+// The center of gravity of the aircraft and its cargo.
+import ./aircraft { Aircraft }
+import ./cargo { Stowed }
+import ./units { Coordinate, Meters }
+
+// Where the center of gravity is. One that's out of range is rounded away from the range, so that
+// it never reads the same as the limit that it breaks.
+pub type Balance = in_range(Meters) | nose_heavy(Meters) | tail_heavy(Meters) | unknown
+
+pub fn balance_of(aircraft: Aircraft, aboard: [Stowed]) -> Balance {
+  claim (result is :unknown) == not are_all_weighed(aboard)
+  claim (result is :in_range(_)) == is_balanced(aircraft, aboard)
+
+  // The aircraft is never called balanced while its load would turn it over either limit.
+  claim if result is :in_range(_) {
+    tailward_torque(aircraft, aboard, aircraft.cg_range_m.aft) <= 0
+      and tailward_torque(aircraft, aboard, aircraft.cg_range_m.forward) >= 0
+  }
+
+  var weight = i128(aircraft.weight_kg.units)
+  var moment = weight * aircraft.cg_m.units
+  for at, stowed in aboard {
+    invariant are_all_weighed(aboard[..at])
+    invariant weight == total_weight(aircraft, aboard[..at]) and weight > 0
+    invariant moment == total_moment(aircraft, aboard[..at])
+
+    container_weight = stowed.container.weight_kg else return :unknown
+    weight += container_weight.units
+    moment += i128(container_weight.units) * stowed.position.arm_m.units
+  }
+
+  // Comparing moments needs no division, so nothing is rounded before the verdict.
+  if moment < weight * aircraft.cg_range_m.forward.units {
+    :nose_heavy(center(moment, weight, :floor))
+  } else if moment > weight * aircraft.cg_range_m.aft.units {
+    :tail_heavy(center(moment, weight, :ceiling))
+  } else {
+    :in_range(center(moment, weight, :half_even))
+  }
+}
+
+fn center(moment: i128, weight: i128, rounding: Round) -> Meters {
+  millimeters = moment.div_round(weight, rounding) else panic("the aircraft has a weight")
+  Meters.units(Int.of(millimeters) else panic("an average of coordinates is a coordinate"))
+}
+
+// What follows is for claims. Its weights are in grams, and its lengths in millimeters.
+
+spec fn are_all_weighed(aboard: [Stowed]) -> Bool {
+  every stowed in aboard { stowed.container.weight_kg is not none }
+}
+
+// The 0 never counts, since each claim that uses this also says that every weight is known.
+spec fn grams(stowed: Stowed) -> Int {
+  if stowed.container.weight_kg is some(weight) { weight.units } else { 0 }
+}
+
+spec fn total_weight(aircraft: Aircraft, aboard: [Stowed]) -> Int {
+  aircraft.weight_kg.units + aboard.sum(stowed => grams(stowed))
+}
+
+spec fn total_moment(aircraft: Aircraft, aboard: [Stowed]) -> Int {
+  aircraft.weight_kg.units * aircraft.cg_m.units
+    + aboard.sum(stowed => grams(stowed) * stowed.position.arm_m.units)
+}
+
+// The weighted average location, moment / weight, is known and in range.
+pub spec fn is_balanced(aircraft: Aircraft, aboard: [Stowed]) -> Bool {
+  weight = total_weight(aircraft, aboard)
+  are_all_weighed(aboard)
+    and weight * aircraft.cg_range_m.forward.units <= total_moment(aircraft, aboard)
+    and total_moment(aircraft, aboard) <= weight * aircraft.cg_range_m.aft.units
+}
+
+// Positive if the aircraft would tip onto its tail when it rests on a pivot, as a seesaw does.
+spec fn tailward_torque(aircraft: Aircraft, aboard: [Stowed], pivot: Coordinate) -> Int {
+  aircraft.weight_kg.units * (aircraft.cg_m.units - pivot.units)
+    + aboard.sum(stowed => grams(stowed) * (stowed.position.arm_m.units - pivot.units))
+}
