@@ -1,7 +1,9 @@
 // Sample values that several modules' tests share.
+import json
 import ./aircraft { Aircraft, Position, Range }
 import ./cargo { Container, Dimensions, Stowage, Stowed }
 import ./geometry { Space, Span }
+import ./segregation { Table }
 import ./units { Coordinate, Weight }
 
 // Takes 1000 kg, and is 2 m long, 1.5 m wide and 1 m high, with its middle at `arm`.
@@ -38,4 +40,17 @@ pub fn sample_aircraft() -> Aircraft {
   for arm in 2..=38 by 2 { positions["P{arm}"] = position_at(Coordinate(arm)) }
 
   Aircraft { weight_kg: 9000, cg_m: 20, cg_range_m: Range { forward: 19, aft: 21 }, positions }
+}
+
+// The rows disagree on 3 with 5.1, and there's no entry for 8 with 9.
+pub fn sample_table() -> Table {
+  text = `
+    {"separation_m": {
+      "3":   {"3": 0, "5.1": 1, "8": 0, "9": 0},
+      "5.1": {"3": 2, "5.1": 0, "8": 6, "9": 0},
+      "8":   {"8": 0},
+      "9":   {"9": 4}
+    }}
+    `
+  json.decode_strict<Table>(text) catch _ { panic("the sample is a table") }
 }

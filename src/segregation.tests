@@ -1,0 +1,57 @@
+import ./samples { container_of, sample_table, stowed_at }
+
+// The conflicts of two containers with this much clear space between them.
+fn conflicts_at(gap: Distance, firsts: [Text], seconds: [Text]) -> List<Conflict> {
+  a = stowed_at(0, container_of(1, firsts))
+  b = stowed_at(2 + gap, container_of(1, seconds))
+  sample_table().conflicts_between(a, b)
+}
+
+fn conflicts_inside(classes: [Text]) -> List<Conflict> {
+  sample_table().conflicts_within(stowed_at(0, container_of(1, classes)))
+}
+
+fn too_close(first: Text, second: Text, required: Distance, gap: Meters) -> Conflict {
+  :too_close(Separation { classes: ClassPair { first, second }, required }, gap)
+}
+
+test "exactly the required distance is enough, whichever row gives it" {
+  expect conflicts_at(6, ["5.1"], ["8"]) == []
+  expect conflicts_at(5.999, ["5.1"], ["8"]) == [too_close("5.1", "8", 6, 5.999)]
+  expect conflicts_at(5.999, ["8"], ["5.1"]) == [too_close("8", "5.1", 6, 5.999)]
+}
+
+test "where two rows disagree, the stricter one holds" {
+  expect conflicts_at(1.5, ["3"], ["5.1"]) == [too_close("3", "5.1", 2, 1.5)]
+  expect conflicts_at(1.5, ["5.1"], ["3"]) == [too_close("5.1", "3", 2, 1.5)]
+}
+
+test "a container with several classes meets the strictest separation" {
+  classes: List<Text> = if each(true, false) { ["3", "8"] } else { ["8", "3"] }
+  expect conflicts_at(each(1, 3), classes, ["5.1"])
+    is [:too_close(Separation { required: 6, .. }, _)]
+  expect conflicts_at(6, classes, ["5.1"]) == []
+}
+
+test "a class may have to keep away from itself, but only in another container" {
+  expect conflicts_at(3, ["9"], ["9"]) == [too_close("9", "9", 4, 3)]
+  expect conflicts_inside(["9", "9"]) == []
+}
+
+test "ordinary cargo may touch anything" { expect conflicts_at(0, [], ["5.1", "9"]) == [] }
+
+test "a pair with no entry is safe at no distance, and doesn't hide another conflict" {
+  missing = Conflict.no_entry(ClassPair { first: "8", second: "9" })
+  expect conflicts_at(1000, ["8"], ["9"]) == [missing]
+  expect conflicts_at(1, ["8"], ["9", "5.1"]) == [missing, too_close("8", "5.1", 6, 1)]
+}
+
+test "classes share a container only if they need no distance" {
+  expect conflicts_inside(["8", "3"]) == []
+  expect conflicts_inside(["5.1", "3"]) == [too_close("3", "5.1", 2, 0)]
+  expect conflicts_inside(["9", "8"]) == [:no_entry(ClassPair { first: "8", second: "9" })]
+}
+
+test "a class is listed only under its exact name" {
+  expect sample_table().unlisted(["3", "5", "5.1", "3 ", ""]) == ["5", "3 ", ""]
+}
