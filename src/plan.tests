@@ -1,0 +1,56 @@
+import ./samples { container_of, sample_aircraft }
+
+fn load(container: Text, position: Text) -> Step { :load(Placement { container, position }) }
+
+fn unload(container: Text) -> Step { :unload(Removal { container }) }
+
+// Lists what's aboard at each stage, as in "A@P2 B@P4".
+fn loads_of(plan: Plan) -> List<Text> {
+  containers: Map<Text, Container> = Map.of_pairs([("A", container_of(1)), ("B", container_of(2))])
+  stages = plan.stages(Catalog { containers, positions: sample_aircraft().positions })
+  stages.map(stage => stage.aboard.map(stowed => "{stowed.name}@{stowed.position_name}").join(" "))
+}
+
+test "cargo stays aboard from stop to stop, and may come back in another position" {
+  text = `
+    {"aboard": [{"container": "A", "position": "P2"}], "stops": [
+      {"name": "FRA", "steps": [{"action": "load", "container": "B", "position": "P4"}]},
+      {"name": "DXB", "steps": []},
+      {"name": "SIN", "steps": [
+        {"action": "unload", "container": "A"},
+        {"action": "load", "container": "A", "position": "P6"}
+      ]}
+    ]}
+    `
+  expect loads_of(json.decode_strict<Plan>(text)) == ["A@P2", "A@P2 B@P4", "B@P4", "B@P4 A@P6"]
+}
+
+test "a plan with no steps still has its start" { expect loads_of(Plan { stops: [] }) == [""] }
+
+test "a step that can't be carried out is refused, with its number in the whole plan" {
+  (step, obstacle) = each(
+    (load("Z", "P4"), Obstacle.unknown_container("Z")),
+    (load("B", "P5"), Obstacle.unknown_position("P5")),
+    (load("A", "P4"), Obstacle.already_aboard("A")),
+    (unload("B"), Obstacle.not_aboard("B")),
+  )
+  stops: List<Stop> = [
+    Stop { name: "FRA", steps: [load("A", "P2")] },
+    Stop { name: "DXB", steps: [step] },
+  ]
+  _ = loads_of(Plan { stops }) catch e {
+    expect e == ImpossibleStep { number: 2, move: Move { stop: "DXB", step }, obstacle }
+    return
+  }
+
+  panic("the plan was accepted")
+}
+
+test "a container can't start in two places" {
+  aboard = ["P2", "P4"].map(position => Placement { container: "A", position })
+  expect loads_of(Plan { aboard, stops: [] }) fails ImpossibleStep {
+    number: 0,
+    move: none,
+    obstacle: :already_aboard("A"),
+  }
+}
