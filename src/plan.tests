@@ -1,8 +1,4 @@
-import ./samples { container_of, sample_aircraft }
-
-fn load(container: Text, position: Text) -> Step { :load(Placement { container, position }) }
-
-fn unload(container: Text) -> Step { :unload(Removal { container }) }
+import ./samples { container_of, load, sample_aircraft, unload }
 
 // Lists what's aboard at each stage, as in "A@P2 B@P4".
 fn loads_of(plan: Plan) -> List<Text> {

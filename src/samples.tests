@@ -3,8 +3,10 @@ import json
 import ./aircraft { Aircraft, Position, Range }
 import ./cargo { Container, Dimensions, Stowage, Stowed }
 import ./geometry { Space, Span }
+import ./plan { Placement, Plan, Removal, Step, Stop }
 import ./segregation { Table }
 import ./units { Coordinate, Weight }
+import ./verdict { Inputs }
 
 // Takes 1000 kg, and is 2 m long, 1.5 m wide and 1 m high, with its middle at `arm`.
 pub fn position_at(arm: Coordinate) -> Position {
@@ -53,4 +55,18 @@ pub fn sample_table() -> Table {
     }}
     `
   json.decode_strict<Table>(text) catch _ { panic("the sample is a table") }
+}
+
+pub fn load(container: Text, position: Text) -> Step { :load(Placement { container, position }) }
+
+pub fn unload(container: Text) -> Step { :unload(Removal { container }) }
+
+// A plan with one stop, FRA, for the sample aircraft and table.
+pub fn sample_inputs(containers: [(Text, Container)], steps: [Step]) -> Inputs {
+  Inputs {
+    aircraft: sample_aircraft(),
+    table: sample_table(),
+    containers: Map.of_pairs(containers),
+    plan: Plan { stops: [Stop { name: "FRA", steps }] },
+  }
 }

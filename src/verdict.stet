@@ -1,0 +1,49 @@
+// Judges a whole plan.
+import ./aircraft { Aircraft }
+import ./cargo { Container }
+import ./inspection { Inspection, inspect, is_safe }
+import ./plan { Catalog, Plan, Stage, are_stages_of }
+import ./segregation { Table }
+
+// The contents of the four files.
+pub data Inputs { aircraft: Aircraft, table: Table, containers: Map<Text, Container>, plan: Plan }
+
+pub type Verdict { pub readonly stages: List<Stage>, pub readonly inspections: List<Inspection> }
+  where stages.size == inspections.size
+
+pub fn Verdict.passes(self) -> Bool { @inspections.all(inspection => inspection.passes()) }
+
+fn Inputs.catalog(self) -> Catalog {
+  claim identical(result.containers, @containers)
+    and identical(result.positions, @aircraft.positions)
+
+  Catalog { containers: @containers, positions: @aircraft.positions }
+}
+
+pub fn judge(inputs: Inputs) -> Verdict {
+  claim if succeeds { are_stages_of(inputs.plan, inputs.catalog(), result.stages) }
+  claim if succeeds {
+    every number, stage in result.stages {
+      result.inspections[number].passes() == is_safe(inputs.aircraft, inputs.table, stage.aboard)
+    }
+  }
+
+  claim if succeeds {
+    result.passes()
+      == every stage in result.stages { is_safe(inputs.aircraft, inputs.table, stage.aboard) }
+  }
+
+  // A plan never passes if it has an unweighed container or an unlisted class aboard at any time.
+  claim if succeeds and result.passes() {
+    every stage in result.stages {
+      every stowed in stage.aboard {
+        stowed.container.weight_kg is not none
+          and every class in stowed.container.classes { inputs.table.separation_m.has(class) }
+      }
+    }
+  }
+
+  stages = inputs.plan.stages(inputs.catalog())
+  inspections = stages.map(stage => inspect(inputs.aircraft, inputs.table, stage.aboard))
+  Verdict { stages, inspections }
+}

@@ -1,0 +1,36 @@
+import ./plan { Placement, Step }
+import ./samples { container_of, load, sample_inputs, unload }
+
+// FORE and AFT balance each other at P12 and P32, but AFT alone tips the aircraft.
+fn seesaw(steps: [Step]) -> Inputs {
+  sample_inputs([("FORE", container_of(1000)), ("AFT", container_of(1000))], steps)
+}
+
+fn passed_stages(inputs: Inputs) -> List<Bool> {
+  judge(inputs).inspections.map(inspection => inspection.passes())
+}
+
+test "a load that ends up balanced fails if it tips the aircraft on the way" {
+  expect judge(seesaw([load("FORE", "P12"), load("AFT", "P32")])).passes()
+
+  tail_first = seesaw([load("AFT", "P32"), load("FORE", "P12")])
+  expect passed_stages(tail_first) == [true, false, true]
+  expect not judge(tail_first).passes()
+}
+
+test "unloading is checked too" {
+  inputs = seesaw([load("FORE", "P12"), load("AFT", "P32"), unload("FORE"), unload("AFT")])
+  expect passed_stages(inputs) == [true, true, true, false, true]
+}
+
+test "what's aboard at the start is checked, even if it's the first thing off" {
+  var inputs = seesaw([unload("AFT")])
+  inputs.plan.aboard = [Placement { container: "AFT", position: "P32" }]
+  expect passed_stages(inputs) == [false, true]
+}
+
+test "an aircraft that's out of balance when it's empty fails at the start" {
+  var inputs = seesaw([load("FORE", "P12")])
+  inputs.aircraft.cg_m = 21.5
+  expect passed_stages(inputs) == [false, true]
+}
