@@ -1,0 +1,190 @@
+// Words a verdict for the load planner.
+import printf
+import unicode
+import ./aircraft { Range }
+import ./balance { Balance }
+import ./cargo { LimitBreach, Stowed }
+import ./inspection { Breach, Inspection }
+import ./plan { ImpossibleStep, Move, Stage, Step }
+import ./segregation { Conflict }
+import ./units { Kilograms, Meters }
+import ./verdict { Inputs, Verdict }
+
+// One line of the report, apart from its step.
+data Failure { rule: Text, containers: List<Stowed>, detail: Text }
+
+// A table of the stages, a line for each failure at each stage, and last the verdict.
+pub fn write(inputs: Inputs, verdict: Verdict) -> Text {
+  var report = stage_table(verdict) + "\n"
+  for number, stage in verdict.stages {
+    for failure in failures(inputs.aircraft.cg_range_m, stage, verdict.inspections[number]) {
+      step = step_label(number, stage.move)
+      report.add(line("{step}: {failure.rule}: {names(failure.containers)}: {failure.detail}"))
+    }
+  }
+
+  if not verdict.passes() { report.add("\n") }
+  left_out = never_aboard(inputs, verdict)
+  if not left_out.is_empty() {
+    report.add(line("Never aboard, so not checked: {left_out.join(", ")}"))
+  }
+
+  report + line(summary(verdict))
+}
+
+pub fn explain(impossible: ImpossibleStep) -> Text {
+  reason = match impossible.obstacle {
+    :unknown_container(name) => "container {name} isn't in the containers file"
+    :unknown_position(name) => "position {name} isn't in the aircraft file"
+    :already_aboard(name) => "container {name} is already aboard"
+    :not_aboard(name) => "container {name} isn't aboard"
+  }
+
+  "{step_label(impossible.number, impossible.move)}: {reason}"
+}
+
+// Names come from the files, and one with a line break or an escape could forge a verdict.
+fn line(text: Str) -> Text { printf.replace_control_chars(text) + "\n" }
+
+fn stage_table(verdict: Verdict) -> Text {
+  var rows: List<List<Text>> = [["Step", "Stop", "Action", "CG (m)", "Result"]]
+  for number, stage in verdict.stages {
+    inspection = verdict.inspections[number]
+    rows.push([
+      "{number}",
+      stage.move?.stop else "",
+      stage.move.map(move => action(move.step)) else "start",
+      center(inspection.balance),
+      if inspection.passes() { "ok" } else { "FAIL" },
+    ])
+  }
+
+  unicode.format_table(rows, [:right, :left, :left, :right, :left])
+}
+
+fn center(balance: Balance) -> Text {
+  match balance {
+    :in_range(cg) | :nose_heavy(cg) | :tail_heavy(cg) => cg.text()
+    :unknown => "unknown"
+  }
+}
+
+fn summary(verdict: Verdict) -> Text {
+  stages = verdict.stages.size.with_noun("stage")
+  if verdict.passes() { return "PASS: {stages} checked, none failed" }
+  "FAIL: {stages} checked, {verdict.inspections.count(each => not each.passes()).with_commas()} failed"
+}
+
+fn never_aboard(inputs: Inputs, verdict: Verdict) -> List<Text> {
+  var carried = Set<Str>()
+  for stage in verdict.stages {
+    for stowed in stage.aboard { carried.add(stowed.name) }
+  }
+
+  inputs.containers.keys().filter(name => not carried.has(name))
+}
+
+fn step_label(number: Int, move: Move?) -> Text {
+  made = move else return "step {number} (start)"
+  "step {number} ({made.stop}, {action(made.step)})"
+}
+
+fn action(step: Step) -> Text {
+  match step {
+    :load(placement) => "load {placement.container} at {placement.position}"
+    :unload(removal) => "unload {removal.container}"
+  }
+}
+
+fn names(containers: [Stowed]) -> Text {
+  if containers.is_empty() { return "no containers aboard" }
+  containers.map(stowed => "{stowed.name} at {stowed.position_name}").join(", ")
+}
+
+fn failures(range: Range, stage: Stage, inspection: Inspection) -> List<Failure> {
+  // A stage that fails always has a reason to print.
+  claim result.is_empty() == inspection.passes()
+
+  var found = inspection.breaches.map(breach_failure)
+  if balance_failure(range, stage.aboard, inspection.balance) is some(failure) {
+    found.push(failure)
+  }
+
+  found
+}
+
+// Everything aboard has a part in the balance, so all of it is named.
+fn balance_failure(range: Range, aboard: [Stowed], balance: Balance) -> Failure? {
+  (containers, detail) = match balance {
+    :in_range(_) => return none
+    :nose_heavy(cg) =>
+      (copy aboard, "CG {meters(cg)} is ahead of the forward limit, {meters(range.forward)}")
+    :tail_heavy(cg) => (copy aboard, "CG {meters(cg)} is behind the aft limit, {meters(range.aft)}")
+    :unknown => (
+      aboard.filter(stowed => stowed.container.weight_kg is none),
+      "the CG can't be found without every weight",
+    )
+  }
+
+  Failure { rule: "balance", containers, detail }
+}
+
+fn breach_failure(breach: Breach) -> Failure {
+  match breach {
+    :limit(stowed, limit) => limit_failure(stowed, limit)
+    :unlisted_class(stowed, class) => Failure {
+      rule: "unlisted class",
+      containers: [stowed],
+      detail: "class {class} isn't in the segregation table",
+    }
+    :overlap(a, b) => Failure {
+      rule: "overlap",
+      containers: [a, b],
+      detail: "they take the same space",
+    }
+    :conflict_within(stowed, conflict) => conflict_failure([stowed], conflict)
+    :conflict_between(a, b, conflict) => conflict_failure([a, b], conflict)
+  }
+}
+
+fn limit_failure(stowed: Stowed, breach: LimitBreach) -> Failure {
+  (rule, detail): (Text, Text) = match breach {
+    :missing_weight => ("missing weight", "the containers file gives no weight")
+    :too_heavy(weight) => (
+      "weight limit",
+      "{kilograms(weight)} is over the position's {kilograms(stowed.position.max_weight_kg)}",
+    )
+    :too_large => {
+      size = stowed.container.size_m
+      space = stowed.position.space_m
+      room = dimensions([space.x.length(), space.y.length(), space.z.length()])
+      (
+        "size limit",
+        "{dimensions([size.length, size.width, size.height])} doesn't fit the position's {room}",
+      )
+    }
+  }
+
+  Failure { rule, containers: [stowed], detail }
+}
+
+fn conflict_failure(containers: [Stowed], conflict: Conflict) -> Failure {
+  detail = match conflict {
+    :no_entry(classes) => "the table has no entry for classes {classes.first} and {classes.second}"
+    :too_close(separation, gap) => {
+      classes = "classes {separation.classes.first} and {separation.classes.second}"
+      found = if containers.size == 1 { "share a container" } else { "are {meters(gap)} apart" }
+      "{classes} need {meters(separation.required)} between them, but {found}"
+    }
+  }
+
+  Failure { rule: "segregation", containers, detail }
+}
+
+fn meters(length: Meters) -> Text { "{length} m".without_trailing_zeros() }
+
+fn kilograms(weight: Kilograms) -> Text { "{weight} kg".without_trailing_zeros() }
+
+fn dimensions(sides: [Meters]) -> Text {
+  sides.map(side => side.text().without_trailing_zeros()).join(" x ") + " m"
+}
