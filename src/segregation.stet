@@ -18,6 +18,17 @@ pub fn Table.unlisted(self, classes: [Text]) -> List<Text> {
   classes.filter(class => not @separation_m.has(class))
 }
 
+// Such a class is probably misspelled, and then the entry that names it would never apply.
+pub fn Table.class_without_row(self) -> Text? {
+  for _, row in @separation_m {
+    for class, _ in row {
+      if not @separation_m.has(class) { return class }
+    }
+  }
+
+  none
+}
+
 // If the two rows disagree, the stricter one holds.
 fn Table.required(self, pair: ClassPair) -> Distance? {
   forward = @cell(pair.first, pair.second)
