@@ -1,0 +1,59 @@
+#!/usr/bin/env python3
+# Runs the built program, $PROGRAM, on a hold several times the size of any real one. Every container
+# has dangerous goods, and the hold is filled and emptied at each of three stops.
+import json
+import os
+import subprocess
+
+COUNT = 300
+STAGES = 3 * 2 * COUNT + 1
+
+
+def span(start, end):
+    return {"from": start, "to": end}
+
+
+def check(separation):
+    """Neighbors are 1 m apart, and any two containers need `separation` between them."""
+    classes = [str(n) for n in range(1, 10)]
+    positions = {
+        f"P{i}": {
+            "max_weight_kg": 1000,
+            "arm_m": 3 * i + 1,
+            "space_m": {"x": span(3 * i, 3 * i + 2), "y": span(0, 2), "z": span(0, 2)},
+        }
+        for i in range(COUNT)
+    }
+    size = {"length": 2, "width": 2, "height": 2}
+    steps = [{"action": "load", "container": f"C{i}", "position": f"P{i}"} for i in range(COUNT)]
+    steps += [{"action": "unload", "container": f"C{i}"} for i in range(COUNT)]
+    files = {
+        "aircraft": {
+            "weight_kg": 5_000_000,
+            "cg_m": 450,
+            "cg_range_m": {"forward": 440, "aft": 460},
+            "positions": positions,
+        },
+        "table": {"separation_m": {a: {b: separation for b in classes} for a in classes}},
+        "containers": {
+            f"C{i}": {"weight_kg": 1000, "size_m": size, "classes": [classes[i % 9]]}
+            for i in range(COUNT)
+        },
+        "plan": {"stops": [{"name": name, "steps": steps} for name in ["FRA", "DXB", "SIN"]]},
+    }
+    for name, contents in files.items():
+        with open(name, "w") as file:
+            json.dump(contents, file)
+
+    return subprocess.run([os.environ["PROGRAM"], *files], capture_output=True, text=True)
+
+
+safe = check(1)
+assert (safe.returncode, safe.stderr) == (0, ""), safe.stderr
+assert safe.stdout.endswith(f"PASS: {STAGES:,} stages checked, none failed\n"), safe.stdout[-200:]
+
+# Now each pair of neighbors is too close, so only the 4 empty stages and the 6 with one container pass.
+unsafe = check(1.001)
+assert (unsafe.returncode, unsafe.stderr) == (1, ""), unsafe.stderr
+assert unsafe.stdout.endswith(f"FAIL: {STAGES:,} stages checked, {STAGES - 10:,} failed\n")
+assert unsafe.stdout.count(": segregation: ") == 3 * (COUNT - 1) ** 2
