@@ -21,3 +21,23 @@
    classes.
 5. A missing weight or an unlisted class is never assumed safe.
 6. Every failure names the step, the containers and the rule, and a safe plan isn't refused.
+
+## Other rules
+- Steps are numbered through the whole plan, and the start is step 0.
+- A failure is reported again at every step for as long as it stands.
+- A balance failure names everything aboard, or just the unweighed containers if there are any.
+- A step is impossible if it names an unknown container or position, loads a container that's
+  aboard, or unloads one that isn't. The first such step is named, and nothing is checked.
+- Whether a container can be moved past others to its position isn't checked.
+- Cargo may still be aboard when the plan ends.
+- A container that's never aboard is listed in the report, and can't fail the plan.
+- A weight that's left out or null is missing. A weight of 0 or less is a mistake in the file.
+- An unknown field, a repeated name and a fourth decimal place are mistakes too, and so is a class
+  that's in one of the table's entries but has no row.
+- Names and classes match only as they're spelled: 5 doesn't cover 5.1.
+- If two rows of the table disagree on a pair, the larger distance holds.
+- A container is never turned to make it fit, and boxes that only touch don't overlap.
+- A position's `arm_m` has to be within its box.
+- A CG that's out of range is shown rounded away from the range, and a distance is rounded down.
+- Weights go up to 1,000,000,000 kg, coordinates to 100,000 m either way, and sizes and separations
+  to 200,000 m.
