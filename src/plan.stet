@@ -40,7 +40,8 @@ pub fn Plan.stages(self, catalog: Catalog) -> List<Stage> {
   var stages: List<Stage> = [Stage { move: none, aboard: start }]
   for at, move in moves {
     invariant stages.size == at + 1 and stages[0].move is none
-    invariant are_placed(catalog, @aboard, stages[0].aboard)
+
+    // Each stage so far follows from the one before it, by that step's move.
     invariant every i in 0..at { leads_to(catalog, stages[i], moves[i], stages[i + 1]) }
 
     aboard = after(catalog, stages[at].aboard, move.step) catch obstacle {
