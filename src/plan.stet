@@ -30,7 +30,9 @@ pub type Obstacle =
   | not_aboard(Text)
 
 pub fn Plan.stages(self, catalog: Catalog) -> List<Stage> {
+  claim succeeds == can_be_carried_out(self, catalog)
   claim if succeeds { are_stages_of(self, catalog, result) }
+  claim if fails ImpossibleStep(step) { is_first_impossible(self, catalog, step) }
 
   start = starting_load(catalog, @aboard) catch obstacle {
     fail ImpossibleStep { number: 0, move: none, obstacle }
@@ -43,8 +45,18 @@ pub fn Plan.stages(self, catalog: Catalog) -> List<Stage> {
 
     // Each stage so far follows from the one before it, by that step's move.
     invariant every i in 0..at { leads_to(catalog, stages[i], moves[i], stages[i + 1]) }
+    invariant are_possible(catalog, steps_through(self, at))
+    invariant is_left_by(steps_through(self, at), stages[at].aboard)
+
+    // This step comes next among all of the plan's, so if it's impossible then the plan is.
+    spec done = steps_through(self, at)
+    spec steps = steps_through(self, moves.size)
+    prove steps[..done.size] == done and steps[done.size] == move.step
+    prove steps_through(self, at + 1) == done + [move.step]
+    prove is_possible(catalog, stages[at].aboard, move.step) == can_follow(catalog, done, move.step)
 
     aboard = after(catalog, stages[at].aboard, move.step) catch obstacle {
+      prove stands_in_way(catalog, done, move.step, obstacle)
       fail ImpossibleStep { number: at + 1, move, obstacle }
     }
 
@@ -61,10 +73,18 @@ fn Plan.moves(self) -> List<Move> {
 }
 
 fn starting_load(catalog: Catalog, placements: [Placement]) -> List<Stowed> {
+  claim succeeds == are_possible(catalog, loads_for(placements))
   claim if succeeds { are_placed(catalog, placements, result) }
+  claim if succeeds { is_left_by(loads_for(placements), result) }
+  claim if fails Obstacle(obstacle) { stops_start(catalog, placements, obstacle) }
 
   var aboard = List<Stowed>()
-  for placement in placements { aboard = after(catalog, aboard, :load(placement)) }
+  for at, placement in placements {
+    invariant are_possible(catalog, loads_for(placements[..at]))
+    invariant is_left_by(loads_for(placements[..at]), aboard)
+
+    aboard = after(catalog, aboard, :load(placement))
+  }
 
   aboard
 }
@@ -140,4 +160,84 @@ pub spec fn are_stages_of(plan: Plan, catalog: Catalog, stages: [Stage]) -> Bool
     and stages[0].move is none
     and are_placed(catalog, plan.aboard, stages[0].aboard)
     and every i in 0..moves.size { leads_to(catalog, stages[i], moves[i], stages[i + 1]) }
+}
+
+// The rest says which plans can be carried out, from their steps alone and with no list of what's
+// aboard. The start counts as loading each of its containers in turn.
+
+spec fn loads_for(placements: [Placement]) -> [Step] {
+  placements.map(placement => Step.load(placement))
+}
+
+// All that has been done once the step with this number has.
+spec fn steps_through(plan: Plan, number: Int) -> [Step] {
+  require 0 <= number <= moves_of(plan).size
+
+  loads_for(plan.aboard) + moves_of(plan)[..number].map(move => move.step)
+}
+
+// The last step to name the container loaded it.
+spec fn is_aboard(done: [Step], name: Text) -> Bool {
+  step = done.last() else return false
+  match step {
+    :load(placement) if placement.container == name => true
+    :unload(removal) if removal.container == name => false
+    else => is_aboard(done[..done.size - 1], name)
+  }
+}
+
+spec fn is_left_by(done: [Step], aboard: [Stowed]) -> Bool {
+  every name: Text {
+    is_aboard(done, name) == any stowed in aboard { stowed.name == name }
+  }
+}
+
+spec fn can_follow(catalog: Catalog, done: [Step], step: Step) -> Bool {
+  match step {
+    :load(placement) => catalog.containers.has(placement.container)
+      and catalog.positions.has(placement.position)
+      and not is_aboard(done, placement.container)
+    :unload(removal) => is_aboard(done, removal.container)
+  }
+}
+
+spec fn are_possible(catalog: Catalog, steps: [Step]) -> Bool {
+  every i in 0..steps.size { can_follow(catalog, steps[..i], steps[i]) }
+}
+
+pub spec fn can_be_carried_out(plan: Plan, catalog: Catalog) -> Bool {
+  are_possible(catalog, steps_through(plan, moves_of(plan).size))
+}
+
+// What the obstacle says about the step is true.
+spec fn stands_in_way(catalog: Catalog, done: [Step], step: Step, obstacle: Obstacle) -> Bool {
+  match obstacle {
+    :unknown_container(name) =>
+      step is :load(placement) and placement.container == name and not catalog.containers.has(name)
+    :unknown_position(name) =>
+      step is :load(placement) and placement.position == name and not catalog.positions.has(name)
+    :already_aboard(name) =>
+      step is :load(placement) and placement.container == name and is_aboard(done, name)
+    :not_aboard(name) =>
+      step is :unload(removal) and removal.container == name and not is_aboard(done, name)
+  }
+}
+
+spec fn is_first_obstacle(catalog: Catalog, done: [Step], step: Step, obstacle: Obstacle) -> Bool {
+  are_possible(catalog, done) and stands_in_way(catalog, done, step, obstacle)
+}
+
+spec fn stops_start(catalog: Catalog, placements: [Placement], obstacle: Obstacle) -> Bool {
+  any at, placement in placements {
+    is_first_obstacle(catalog, loads_for(placements[..at]), :load(placement), obstacle)
+  }
+}
+
+pub spec fn is_first_impossible(plan: Plan, catalog: Catalog, named: ImpossibleStep) -> Bool {
+  moves = moves_of(plan)
+  move =
+    named.move else return named.number == 0 and stops_start(catalog, plan.aboard, named.obstacle)
+  1 <= named.number <= moves.size
+    and move == moves[named.number - 1]
+    and is_first_obstacle(catalog, steps_through(plan, named.number - 1), move.step, named.obstacle)
 }

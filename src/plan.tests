@@ -50,3 +50,11 @@ test "a container can't start in two places" {
     obstacle: :already_aboard("A"),
   }
 }
+
+test "of several impossible steps, the first is named" {
+  stops: List<Stop> = [
+    Stop { name: "FRA", steps: [load("A", "P2"), unload("A"), unload("A"), load("Z", "P4")] },
+    Stop { name: "DXB", steps: [unload("B")] },
+  ]
+  expect loads_of(Plan { stops }) fails ImpossibleStep { number: 3, obstacle: :not_aboard("A"), .. }
+}

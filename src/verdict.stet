@@ -2,7 +2,9 @@
 import ./aircraft { Aircraft }
 import ./cargo { Container }
 import ./inspection { Inspection, inspect, is_safe }
-import ./plan { Catalog, Plan, Stage, are_stages_of }
+import ./plan {
+  Catalog, ImpossibleStep, Plan, Stage, are_stages_of, can_be_carried_out, is_first_impossible,
+}
 import ./segregation { Table }
 
 // The contents of the four files.
@@ -21,6 +23,10 @@ fn Inputs.catalog(self) -> Catalog {
 }
 
 pub fn judge(inputs: Inputs) -> Verdict {
+  // Only an impossible step keeps a plan from getting a verdict.
+  claim succeeds == can_be_carried_out(inputs.plan, inputs.catalog())
+  claim if fails ImpossibleStep(step) { is_first_impossible(inputs.plan, inputs.catalog(), step) }
+
   claim if succeeds { are_stages_of(inputs.plan, inputs.catalog(), result.stages) }
   claim if succeeds {
     every number, stage in result.stages {
