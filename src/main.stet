@@ -12,7 +12,7 @@ import ./aircraft { Aircraft }
 import ./cargo { Container }
 import ./plan { Plan }
 import ./report
-import ./segregation { Table }
+import ./segregation { Table, has_every_row }
 import ./verdict { Inputs, judge }
 
 const passed: u8 = 0
@@ -36,6 +36,16 @@ data NoVerdict { message: Text }
 
 // Strict reading refuses a misspelled or repeated name, either of which could drop a hazard.
 fn read_json<T: Json + Owned>(file: cli.File) -> T {
+  claim fails == (io.read_text failed or json.decode_strict<T> failed)
+  claim before io.read_text(path) { path == file.path() }
+  claim before json.decode_strict<T>(source) {
+    any io.read_text(_) returned text { source == text.bytes }
+  }
+
+  claim if succeeds {
+    any json.decode_strict<T>(_) returned value { identical(value, result) }
+  }
+
   text = io.read_text(file.path()) catch e { fail NoVerdict { message: "{e.unquoted()}" } }
   json.decode_strict<T>(text) catch e {
     line = if e.offset is some(offset) { ":{scan.position(text, offset).line}" } else { "" }
@@ -45,6 +55,11 @@ fn read_json<T: Json + Owned>(file: cli.File) -> T {
 }
 
 fn read_table(file: cli.File) -> Table {
+  claim succeeds == any read_json<Table>(_) returned table { has_every_row(table) }
+  claim if succeeds {
+    any read_json<Table>(from) returned table { from == file and identical(table, result) }
+  }
+
   table = read_json<Table>(file)
   if table.class_without_row() is some(class) {
     fail NoVerdict { message: "{file.text()}: class {class} is in an entry, but has no row" }
@@ -53,14 +68,46 @@ fn read_table(file: cli.File) -> Table {
   table
 }
 
-fn run(options: Options) -> u8 {
-  inputs = Inputs {
+fn read_inputs(options: Options) -> Inputs {
+  claim fails == (read_json failed or read_table failed)
+
+  // Each input is just what was read from its own file.
+  claim if succeeds {
+    aircraft = result.aircraft
+    table = result.table
+    containers = result.containers
+    plan = result.plan
+    read_json<Aircraft>(options.aircraft) returned aircraft
+      and read_table(options.segregation) returned table
+      and read_json<Map<Text, Container>>(options.containers) returned containers
+      and read_json<Plan>(options.plan) returned plan
+  }
+
+  Inputs {
     aircraft: read_json<Aircraft>(options.aircraft),
     table: read_table(options.segregation),
     containers: read_json<Map<Text, Container>>(options.containers),
     plan: read_json<Plan>(options.plan),
   }
+}
 
+fn run(options: Options) -> u8 {
+  claim fails == (read_inputs failed or judge failed or io.write_stdout failed)
+
+  // A code is only given once the whole report has been printed, and it's that report's verdict.
+  // The numbers are written out, so that this checks the constants too.
+  claim if succeeds {
+    any judge(inputs) returned verdict {
+      io.printed() == report.write(inputs, verdict).bytes
+        and result == if verdict.passes() { 0 } else { 1 }
+    }
+  }
+
+  claim before judge(inputs) {
+    any read_inputs(named) returned read { named == options and identical(read, inputs) }
+  }
+
+  inputs = read_inputs(options)
   verdict = judge(inputs) catch impossible {
     fail NoVerdict { message: "{options.plan.text()}: {report.explain(impossible)}" }
   }
@@ -73,6 +120,10 @@ fn run(options: Options) -> u8 {
 }
 
 fn main() -> u8 {
+  // Once the command line is understood, the code is run's, or 2 if that gave no verdict.
+  claim cli.read<Options> failed or run returned result or (run failed and result == 2)
+  claim before run(options) { cli.read<Options> returned options }
+
   options = cli.read<Options>("holdcheck") catch e { return cli.report(e) }
   run(options) catch e {
     io.report(no_verdict, "holdcheck: {system.unquoted_line(e.message)}")

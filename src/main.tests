@@ -1,5 +1,5 @@
 // These tests run the real main on a simulated machine.
-import server/scenarios { CommandResult, read_file, run_command, write_file }
+import server/scenarios { CommandResult, read_file, run_command, start_command, write_file }
 
 const aircraft_json: [u8] = embed "../example/aircraft.json"
 const segregation_json: [u8] = embed "../example/segregation.json"
@@ -54,6 +54,16 @@ test "an unsafe plan exits with 1" with scenarios {
     """
   with_example(() => {
     expect run_command("aircraft table containers unsafe") == CommandResult { exit_code: 1, stdout }
+  })
+}
+
+test "a report that can't be written exits with 2, whatever its verdict" with scenarios {
+  plan = each("plan", "unsafe")
+  with_example(() => {
+    command = start_command("aircraft table containers {plan}", has_piped_output: true)
+    command.close_output()
+    expect command.wait_for_exit(1s) == 2
+    expect command.stderr() == "holdcheck: the report is incomplete: standard output: it's closed\n"
   })
 }
 

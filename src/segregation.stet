@@ -20,6 +20,8 @@ pub fn Table.unlisted(self, classes: [Text]) -> List<Text> {
 
 // Such a class is probably misspelled, and then the entry that names it would never apply.
 pub fn Table.class_without_row(self) -> Text? {
+  claim (result is none) == has_every_row(self)
+
   for _, row in @separation_m {
     for class, _ in row {
       if not @separation_m.has(class) { return class }
@@ -103,6 +105,12 @@ pub fn Table.conflicts_within(self, stowed: Stowed) -> List<Conflict> {
 
 pub spec fn are_listed(table: Table, classes: [Text]) -> Bool {
   every class in classes { table.separation_m.has(class) }
+}
+
+pub spec fn has_every_row(table: Table) -> Bool {
+  every _, row in table.separation_m {
+    every class, _ in row { table.separation_m.has(class) }
+  }
 }
 
 spec fn entry(table: Table, row: Text, column: Text) -> Distance? {
