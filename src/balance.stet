@@ -17,12 +17,15 @@ pub fn balance_of(aircraft: Aircraft, aboard: [Stowed]) -> Balance {
       and tailward_torque(aircraft, aboard, aircraft.cg_range_m.forward) >= 0
   }
 
+  claim is_true_balance(aircraft, aboard, result)
+
   var weight = i128(aircraft.weight_kg.units)
   var moment = weight * aircraft.cg_m.units
   for at, stowed in aboard {
     invariant are_all_weighed(aboard[..at])
     invariant weight == total_weight(aircraft, aboard[..at]) and weight > 0
     invariant moment == total_moment(aircraft, aboard[..at])
+    invariant is_average_of_coordinates(moment, weight)
 
     container_weight = stowed.container.weight_kg else return :unknown
     weight += container_weight.units
@@ -40,11 +43,19 @@ pub fn balance_of(aircraft: Aircraft, aboard: [Stowed]) -> Balance {
 }
 
 fn center(moment: i128, weight: i128, rounding: Round) -> Meters {
+  proved require is_average_of_coordinates(moment, weight)
+  claim never panics
+
   millimeters = moment.div_round(weight, rounding) else panic("the aircraft has a weight")
   Meters.units(Int.of(millimeters) else panic("an average of coordinates is a coordinate"))
 }
 
 // What follows is for claims. Its weights are in grams, and its lengths in millimeters.
+
+// A Coordinate is within 100,000 m of the datum.
+spec fn is_average_of_coordinates(moment: Int, weight: Int) -> Bool {
+  weight > 0 and -100_000_000 * weight <= moment <= 100_000_000 * weight
+}
 
 spec fn are_all_weighed(aboard: [Stowed]) -> Bool {
   every stowed in aboard { stowed.container.weight_kg is not none }
@@ -76,4 +87,25 @@ pub spec fn is_balanced(aircraft: Aircraft, aboard: [Stowed]) -> Bool {
 spec fn tailward_torque(aircraft: Aircraft, aboard: [Stowed], pivot: Coordinate) -> Int {
   aircraft.weight_kg.units * (aircraft.cg_m.units - pivot.units)
     + aboard.sum(stowed => grams(stowed) * (stowed.position.arm_m.units - pivot.units))
+}
+
+// It's out of range at the end that it says, and the center of gravity that it gives is rounded by
+// less than a millimeter: away from the range if it's out, and otherwise to the nearest.
+pub spec fn is_true_balance(aircraft: Aircraft, aboard: [Stowed], balance: Balance) -> Bool {
+  range = aircraft.cg_range_m
+  weight = total_weight(aircraft, aboard)
+  moment = total_moment(aircraft, aboard)
+  if not are_all_weighed(aboard) { return balance is :unknown }
+  match balance {
+    :in_range(cg) => is_balanced(aircraft, aboard)
+      and range.forward <= cg <= range.aft
+      and -weight <= 2 * (cg.units * weight - moment) <= weight
+    :nose_heavy(cg) => moment < weight * range.forward.units
+      and cg < range.forward
+      and 0 <= moment - cg.units * weight < weight
+    :tail_heavy(cg) => moment > weight * range.aft.units
+      and cg > range.aft
+      and 0 <= cg.units * weight - moment < weight
+    :unknown => false
+  }
 }

@@ -92,6 +92,8 @@ fn read_inputs(options: Options) -> Inputs {
 }
 
 fn run(options: Options) -> u8 {
+  // A crash would refuse a safe plan too.
+  claim never panics
   claim fails == (read_inputs failed or judge failed or io.write_stdout failed)
 
   // A code is only given once the whole report has been printed, and it's that report's verdict.
