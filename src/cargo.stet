@@ -17,6 +17,7 @@ pub type LimitBreach = missing_weight | too_heavy(Weight) | too_large
 
 pub fn limit_breaches(stowed: Stowed) -> List<LimitBreach> {
   claim result.is_empty() == is_within_limits(stowed)
+  claim every breach: LimitBreach { result.has(breach) == breaks_limit(stowed, breach) }
 
   var breaches = List<LimitBreach>()
   match stowed.container.weight_kg {
@@ -34,13 +35,28 @@ fn Dimensions.fits(self, position: Position) -> Bool {
   @length <= space.x.length() and @width <= space.y.length() and @height <= space.z.length()
 }
 
-// Its weight is known and allowed, and from one corner of its position it sticks out nowhere.
-pub spec fn is_within_limits(stowed: Stowed) -> Bool {
+// What follows is for claims.
+
+// From one corner of its position, it sticks out nowhere.
+spec fn is_inside_position(stowed: Stowed) -> Bool {
   size = stowed.container.size_m
   space = stowed.position.space_m
-  stowed.container.weight_kg is some(weight)
-    and weight <= stowed.position.max_weight_kg
-    and space.x.from.units + size.length.units <= space.x.to.units
+  space.x.from.units + size.length.units <= space.x.to.units
     and space.y.from.units + size.width.units <= space.y.to.units
     and space.z.from.units + size.height.units <= space.z.to.units
+}
+
+pub spec fn is_within_limits(stowed: Stowed) -> Bool {
+  stowed.container.weight_kg is some(weight)
+    and weight <= stowed.position.max_weight_kg
+    and is_inside_position(stowed)
+}
+
+pub spec fn breaks_limit(stowed: Stowed, breach: LimitBreach) -> Bool {
+  match breach {
+    :missing_weight => stowed.container.weight_kg is none
+    :too_heavy(weight) =>
+      stowed.container.weight_kg == weight and weight > stowed.position.max_weight_kg
+    :too_large => not is_inside_position(stowed)
+  }
 }

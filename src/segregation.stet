@@ -14,6 +14,7 @@ pub type Conflict = no_entry(ClassPair) | too_close(Separation, gap: Meters)
 
 pub fn Table.unlisted(self, classes: [Text]) -> List<Text> {
   claim result.is_empty() == are_listed(self, classes)
+  claim every class: Text { result.has(class) == is_unlisted(self, classes, class) }
 
   classes.filter(class => not @separation_m.has(class))
 }
@@ -33,6 +34,9 @@ pub fn Table.class_without_row(self) -> Text? {
 
 // If the two rows disagree, the stricter one holds.
 fn Table.required(self, pair: ClassPair) -> Distance? {
+  claim (result is none) == not has_entry(self, pair)
+  claim if result is some(required) { is_largest_entry(self, pair, required) }
+
   forward = @cell(pair.first, pair.second)
   backward = @cell(pair.second, pair.first)
   if forward is some(a) and backward is some(b) { max(a, b) } else { forward else backward }
@@ -66,6 +70,11 @@ fn Table.strictest(self, pairs: [ClassPair]) -> Separation? {
 fn Table.conflicts(self, pairs: [ClassPair], here: Space, there: Space) -> List<Conflict> {
   claim result.is_empty()
     == every pair in pairs { allows(self, pair.first, here, pair.second, there) }
+  claim every conflict in result {
+    pairs.has(classes_of(conflict)) and is_true_conflict(self, here, there, conflict)
+  }
+
+  claim every pair in pairs { is_allowed_or_named(self, pair, here, there, result) }
 
   var conflicts = pairs.filter(pair => @required(pair) is none).map(pair => Conflict.no_entry(pair))
   if @strictest(pairs) is some(strictest) {
@@ -87,6 +96,18 @@ fn class_pairs(firsts: [Text], seconds: [Text]) -> List<ClassPair> {
 
 pub fn Table.conflicts_between(self, a: Stowed, b: Stowed) -> List<Conflict> {
   claim result.is_empty() == are_segregated(self, a, b)
+  claim every conflict in result { is_conflict_between(self, a, b, conflict) }
+  claim every first in a.container.classes {
+    every second in b.container.classes {
+      is_allowed_or_named(
+        self,
+        ClassPair { first, second },
+        a.position.space_m,
+        b.position.space_m,
+        result,
+      )
+    }
+  }
 
   pairs = class_pairs(a.container.classes, b.container.classes)
   @conflicts(pairs, a.position.space_m, b.position.space_m)
@@ -95,6 +116,15 @@ pub fn Table.conflicts_between(self, a: Stowed, b: Stowed) -> List<Conflict> {
 // Different classes in one container have no distance between them.
 pub fn Table.conflicts_within(self, stowed: Stowed) -> List<Conflict> {
   claim result.is_empty() == may_share_container(self, stowed)
+  claim every conflict in result { is_conflict_within(self, stowed, conflict) }
+  claim every first in stowed.container.classes {
+    every second in stowed.container.classes {
+      space = stowed.position.space_m
+      if first < second {
+        is_allowed_or_named(self, ClassPair { first, second }, space, space, result)
+      }
+    }
+  }
 
   classes = stowed.container.classes
   pairs = class_pairs(classes, classes).filter(pair => pair.first < pair.second)
@@ -105,6 +135,10 @@ pub fn Table.conflicts_within(self, stowed: Stowed) -> List<Conflict> {
 
 pub spec fn are_listed(table: Table, classes: [Text]) -> Bool {
   every class in classes { table.separation_m.has(class) }
+}
+
+pub spec fn is_unlisted(table: Table, classes: [Text], class: Text) -> Bool {
+  classes.has(class) and not table.separation_m.has(class)
 }
 
 pub spec fn has_every_row(table: Table) -> Bool {
@@ -139,4 +173,63 @@ pub spec fn may_share_container(table: Table, stowed: Stowed) -> Bool {
   every a in stowed.container.classes {
     every b in stowed.container.classes { a == b or allows(table, a, space, b, space) }
   }
+}
+
+spec fn has_entry(table: Table, pair: ClassPair) -> Bool {
+  entry(table, pair.first, pair.second) is not none
+    or entry(table, pair.second, pair.first) is not none
+}
+
+spec fn is_largest_entry(table: Table, pair: ClassPair, distance: Distance) -> Bool {
+  (entry(table, pair.first, pair.second) == distance
+      or entry(table, pair.second, pair.first) == distance)
+    and asks_no_more_than(table, pair, distance)
+}
+
+spec fn asks_no_more_than(table: Table, pair: ClassPair, distance: Distance) -> Bool {
+  (entry(table, pair.first, pair.second) else 0) <= distance
+    and (entry(table, pair.second, pair.first) else 0) <= distance
+}
+
+spec fn classes_of(conflict: Conflict) -> ClassPair {
+  match conflict {
+    :no_entry(classes) => classes
+    :too_close(separation, _) => separation.classes
+  }
+}
+
+// The table says what the conflict does, and the gap is the true one in whole millimeters.
+spec fn is_true_conflict(table: Table, here: Space, there: Space, conflict: Conflict) -> Bool {
+  match conflict {
+    :no_entry(classes) => not has_entry(table, classes)
+    :too_close(separation, gap) => is_largest_entry(table, separation.classes, separation.required)
+      and not are_apart(here, there, separation.required)
+      and every least: Distance { (gap >= least) == are_apart(here, there, least) }
+  }
+}
+
+// A pair with no entry is named, and one that's too close gives way only to one that's as strict.
+spec fn is_allowed_or_named(
+  table: Table,
+  pair: ClassPair,
+  here: Space,
+  there: Space,
+  conflicts: [Conflict],
+) -> Bool {
+  if not has_entry(table, pair) { return conflicts.has(:no_entry(pair)) }
+  allows(table, pair.first, here, pair.second, there) or any conflict in conflicts {
+    conflict is :too_close(separation, _) and asks_no_more_than(table, pair, separation.required)
+  }
+}
+
+pub spec fn is_conflict_between(table: Table, a: Stowed, b: Stowed, conflict: Conflict) -> Bool {
+  classes = classes_of(conflict)
+  a.container.classes.has(classes.first)
+    and b.container.classes.has(classes.second)
+    and is_true_conflict(table, a.position.space_m, b.position.space_m, conflict)
+}
+
+pub spec fn is_conflict_within(table: Table, stowed: Stowed, conflict: Conflict) -> Bool {
+  classes = classes_of(conflict)
+  classes.first != classes.second and is_conflict_between(table, stowed, stowed, conflict)
 }
