@@ -1,9 +1,12 @@
 // Applies every rule to what's aboard at one stage.
 import ./aircraft { Aircraft }
-import ./balance { Balance, balance_of, is_balanced }
-import ./cargo { LimitBreach, Stowed, is_within_limits, limit_breaches }
+import ./balance { Balance, balance_of, is_balanced, is_true_balance }
+import ./cargo { LimitBreach, Stowed, breaks_limit, is_within_limits, limit_breaches }
 import ./geometry { share_room }
-import ./segregation { Conflict, Table, are_listed, are_segregated, may_share_container }
+import ./segregation {
+  Conflict, Table, are_listed, are_segregated, is_conflict_between, is_conflict_within, is_unlisted,
+  may_share_container,
+}
 
 // A broken rule, and the one or two containers that break it.
 pub type Breach =
@@ -19,10 +22,13 @@ pub fn Inspection.passes(self) -> Bool { @balance is :in_range(_) and @breaches.
 
 pub fn inspect(aircraft: Aircraft, table: Table, aboard: [Stowed]) -> Inspection {
   claim result.passes() == is_safe(aircraft, table, aboard)
+  claim is_inspection_of(aircraft, table, aboard, result)
 
   var breaches = List<Breach>()
   for at, stowed in aboard {
     invariant breaches.is_empty() == are_first_safe(table, aboard, at)
+    invariant every breach in breaches { is_breach(table, aboard, breach) }
+    invariant names_breaches_of_first(table, aboard, at, breaches)
 
     breaches.append(own_breaches(table, stowed))
     breaches.append(aboard[..at].flat_map(earlier => pair_breaches(table, earlier, stowed)))
@@ -33,6 +39,8 @@ pub fn inspect(aircraft: Aircraft, table: Table, aboard: [Stowed]) -> Inspection
 
 fn own_breaches(table: Table, stowed: Stowed) -> List<Breach> {
   claim result.is_empty() == is_safe_alone(table, stowed)
+  claim every breach in result { is_own_breach(table, stowed, breach) }
+  claim names_own_breaches(table, stowed, result)
 
   limit_breaches(stowed).map(breach => Breach.limit(stowed, breach))
     + table.unlisted(stowed.container.classes).map(class => Breach.unlisted_class(stowed, class))
@@ -41,6 +49,8 @@ fn own_breaches(table: Table, stowed: Stowed) -> List<Breach> {
 
 fn pair_breaches(table: Table, a: Stowed, b: Stowed) -> List<Breach> {
   claim result.is_empty() == are_safe_together(table, a, b)
+  claim every breach in result { is_pair_breach(table, a, b, breach) }
+  claim names_pair_breaches(table, a, b, result)
 
   var breaches = List<Breach>()
   if a.position.space_m.overlaps(b.position.space_m) { breaches.push(:overlap(a, b)) }
@@ -71,4 +81,75 @@ spec fn are_first_safe(table: Table, aboard: [Stowed], count: Int) -> Bool {
 
 pub spec fn is_safe(aircraft: Aircraft, table: Table, aboard: [Stowed]) -> Bool {
   is_balanced(aircraft, aboard) and are_first_safe(table, aboard, aboard.size)
+}
+
+spec fn is_own_breach(table: Table, stowed: Stowed, breach: Breach) -> Bool {
+  match breach {
+    :limit(named, limit) => named == stowed and breaks_limit(stowed, limit)
+    :unlisted_class(named, class) =>
+      named == stowed and is_unlisted(table, stowed.container.classes, class)
+    :conflict_within(named, conflict) =>
+      named == stowed and is_conflict_within(table, stowed, conflict)
+    :overlap(_, _) | :conflict_between(_, _, _) => false
+  }
+}
+
+spec fn is_pair_breach(table: Table, a: Stowed, b: Stowed, breach: Breach) -> Bool {
+  match breach {
+    :overlap(first, second) =>
+      first == a and second == b and share_room(a.position.space_m, b.position.space_m)
+    :conflict_between(first, second, conflict) =>
+      first == a and second == b and is_conflict_between(table, a, b, conflict)
+    :limit(_, _) | :unlisted_class(_, _) | :conflict_within(_, _) => false
+  }
+}
+
+// It's true of one container that's aboard, or of two.
+spec fn is_breach(table: Table, aboard: [Stowed], breach: Breach) -> Bool {
+  any j in 0..aboard.size {
+    is_own_breach(table, aboard[j], breach)
+      or any i in 0..j { is_pair_breach(table, aboard[i], aboard[j], breach) }
+  }
+}
+
+spec fn names_own_breaches(table: Table, stowed: Stowed, breaches: [Breach]) -> Bool {
+  (every limit: LimitBreach {
+    if breaks_limit(stowed, limit) { breaches.has(:limit(stowed, limit)) }
+  })
+    and (every class in stowed.container.classes {
+      table.separation_m.has(class) or breaches.has(:unlisted_class(stowed, class))
+    })
+    and (may_share_container(table, stowed)
+      or any breach in breaches { breach is :conflict_within(named, _) and named == stowed })
+}
+
+spec fn names_pair_breaches(table: Table, a: Stowed, b: Stowed, breaches: [Breach]) -> Bool {
+  (not share_room(a.position.space_m, b.position.space_m) or breaches.has(:overlap(a, b)))
+    and (are_segregated(table, a, b) or any breach in breaches {
+      breach is :conflict_between(first, second, _) and first == a and second == b
+    })
+}
+
+spec fn names_breaches_of_first(
+  table: Table,
+  aboard: [Stowed],
+  count: Int,
+  breaches: [Breach],
+) -> Bool {
+  every j in 0..min(count, aboard.size) {
+    names_own_breaches(table, aboard[j], breaches)
+      and every i in 0..j { names_pair_breaches(table, aboard[i], aboard[j], breaches) }
+  }
+}
+
+// All that it says is true, and it names each rule that a container or a pair of them breaks.
+pub spec fn is_inspection_of(
+  aircraft: Aircraft,
+  table: Table,
+  aboard: [Stowed],
+  inspection: Inspection,
+) -> Bool {
+  is_true_balance(aircraft, aboard, inspection.balance)
+    and names_breaches_of_first(table, aboard, aboard.size, inspection.breaches)
+    and every breach in inspection.breaches { is_breach(table, aboard, breach) }
 }

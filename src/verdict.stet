@@ -1,7 +1,7 @@
 // Judges a whole plan.
 import ./aircraft { Aircraft }
 import ./cargo { Container }
-import ./inspection { Inspection, inspect, is_safe }
+import ./inspection { Inspection, inspect, is_inspection_of, is_safe }
 import ./plan {
   Catalog, ImpossibleStep, Plan, Stage, are_stages_of, can_be_carried_out, is_first_impossible,
 }
@@ -37,6 +37,12 @@ pub fn judge(inputs: Inputs) -> Verdict {
   claim if succeeds {
     result.passes()
       == every stage in result.stages { is_safe(inputs.aircraft, inputs.table, stage.aboard) }
+  }
+
+  claim if succeeds {
+    every number, stage in result.stages {
+      is_inspection_of(inputs.aircraft, inputs.table, stage.aboard, result.inspections[number])
+    }
   }
 
   // A plan never passes if it has an unweighed container or an unlisted class aboard at any time.
