@@ -15,21 +15,29 @@ data Failure { rule: Text, containers: List<Stowed>, detail: Text }
 
 // A table of the stages, a line for each failure at each stage, and last the verdict.
 pub fn write(inputs: Inputs, verdict: Verdict) -> Text {
+  // No failure is left out, and nothing else is put in.
+  claim result.bytes
+    == stage_table(verdict).bytes
+      + ['\n']
+      + failure_lines(inputs.aircraft.cg_range_m, verdict, verdict.stages.size)
+      + ending(inputs, verdict).bytes
+
+  range = inputs.aircraft.cg_range_m
   var report = stage_table(verdict) + "\n"
+  spec heading = report.bytes
   for number, stage in verdict.stages {
-    for failure in failures(inputs.aircraft.cg_range_m, stage, verdict.inspections[number]) {
-      step = step_label(number, stage.move)
-      report.add(line("{step}: {failure.rule}: {names(failure.containers)}: {failure.detail}"))
+    invariant report.bytes == heading + failure_lines(range, verdict, number)
+
+    found = failures(range, stage, verdict.inspections[number])
+    spec earlier = report.bytes
+    for at, failure in found {
+      invariant report.bytes == earlier + lines_for(number, stage.move, found[..at])
+
+      report.add(failure_line(number, stage.move, failure))
     }
   }
 
-  if not verdict.passes() { report.add("\n") }
-  left_out = never_aboard(inputs, verdict)
-  if not left_out.is_empty() {
-    report.add(line("Never aboard, so not checked: {left_out.join(", ")}"))
-  }
-
-  report + line(summary(verdict))
+  report + ending(inputs, verdict)
 }
 
 pub fn explain(impossible: ImpossibleStep) -> Text {
@@ -45,6 +53,10 @@ pub fn explain(impossible: ImpossibleStep) -> Text {
 
 // Names come from the files, and one with a line break or an escape could forge a verdict.
 fn line(text: Str) -> Text { printf.replace_control_chars(text) + "\n" }
+
+fn failure_line(number: Int, move: Move?, failure: Failure) -> Text {
+  line("{step_label(number, move)}: {failure.rule}: {names(failure.containers)}: {failure.detail}")
+}
 
 fn stage_table(verdict: Verdict) -> Text {
   var rows: List<List<Text>> = [["Step", "Stop", "Action", "CG (m)", "Result"]]
@@ -69,7 +81,21 @@ fn center(balance: Balance) -> Text {
   }
 }
 
+fn ending(inputs: Inputs, verdict: Verdict) -> Text {
+  claim result.ends_with(line(summary(verdict)))
+
+  var text = if verdict.passes() { "" } else { "\n" }
+  left_out = never_aboard(inputs, verdict)
+  if not left_out.is_empty() {
+    text.add(line("Never aboard, so not checked: {left_out.join(", ")}"))
+  }
+
+  text + line(summary(verdict))
+}
+
 fn summary(verdict: Verdict) -> Text {
+  claim result.starts_with(if verdict.passes() { "PASS: " } else { "FAIL: " })
+
   stages = verdict.stages.size.with_noun("stage")
   if verdict.passes() { return "PASS: {stages} checked, none failed" }
   "FAIL: {stages} checked, {verdict.inspections.count(each => not each.passes()).with_commas()} failed"
@@ -104,6 +130,14 @@ fn names(containers: [Stowed]) -> Text {
 fn failures(range: Range, stage: Stage, inspection: Inspection) -> List<Failure> {
   // A stage that fails always has a reason to print.
   claim result.is_empty() == inspection.passes()
+
+  // There's one for each breach, in order, and then one for the balance unless it's in range.
+  claim result.size
+    == inspection.breaches.size + if inspection.balance is :in_range(_) { 0 } else { 1 }
+  claim every at, breach in inspection.breaches { is_about_breach(result[at], breach) }
+  claim if inspection.balance is not :in_range(_) {
+    is_about_balance(result[result.size - 1], stage.aboard, inspection.balance)
+  }
 
   var found = inspection.breaches.map(breach_failure)
   if balance_failure(range, stage.aboard, inspection.balance) is some(failure) {
@@ -187,4 +221,40 @@ fn kilograms(weight: Kilograms) -> Text { "{weight} kg".without_trailing_zeros()
 
 fn dimensions(sides: [Meters]) -> Text {
   sides.map(side => side.text().without_trailing_zeros()).join(" x ") + " m"
+}
+
+// What follows is for claims.
+
+spec fn lines_for(number: Size, move: Move?, found: [Failure]) -> [u8] {
+  found.flat_map(failure => failure_line(number, move, failure).bytes)
+}
+
+// The lines for the failures of the first `count` stages.
+spec fn failure_lines(range: Range, verdict: Verdict, count: Int) -> [u8] {
+  if not 0 < count <= verdict.stages.size { return [] }
+  number = count - 1
+  stage = verdict.stages[number]
+  failure_lines(range, verdict, number)
+    + lines_for(number, stage.move, failures(range, stage, verdict.inspections[number]))
+}
+
+spec fn is_about(failure: Failure, rule: Str, containers: [Stowed]) -> Bool {
+  failure.rule == rule and failure.containers == containers
+}
+
+spec fn is_about_breach(failure: Failure, breach: Breach) -> Bool {
+  match breach {
+    :limit(stowed, :missing_weight) => is_about(failure, "missing weight", [stowed])
+    :limit(stowed, :too_heavy(_)) => is_about(failure, "weight limit", [stowed])
+    :limit(stowed, :too_large) => is_about(failure, "size limit", [stowed])
+    :unlisted_class(stowed, _) => is_about(failure, "unlisted class", [stowed])
+    :conflict_within(stowed, _) => is_about(failure, "segregation", [stowed])
+    :overlap(a, b) => is_about(failure, "overlap", [a, b])
+    :conflict_between(a, b, _) => is_about(failure, "segregation", [a, b])
+  }
+}
+
+spec fn is_about_balance(failure: Failure, aboard: [Stowed], balance: Balance) -> Bool {
+  unweighed = aboard.filter(stowed => stowed.container.weight_kg is none)
+  is_about(failure, "balance", if balance is :unknown { unweighed } else { aboard })
 }
