@@ -1,9 +1,11 @@
-// Compares the report's failures with those of a slow model, written from the spec in whole meters
-// and kilograms. The world is small, so that ties and clashes are common.
+// Compares the report with that of a slow model, written from the spec in whole meters and
+// kilograms. One kind of world is small, so that ties and clashes are common. The other is large
+// and nearly safe, so that one failure is often all that's wrong with a full hold.
+import random
 import ./aircraft { Aircraft, Position, Range }
 import ./cargo { Container, Dimensions }
 import ./geometry { Space, Span }
-import ./plan { Plan, Step, Stop }
+import ./plan { Placement, Plan, Step, Stop }
 import ./report
 import ./samples { load, unload }
 import ./segregation { Table }
@@ -19,14 +21,15 @@ data Slot { x: Index, y: Index, z: Index, limit: Small }
 data Crate { weight: Small?, sides: [Small; 3], has: [Bool; 3] }
 
 // A turn unloads its crate if that's aboard, and otherwise loads it.
-data Turn { crate: Index, slot: Index }
+data Turn { crate: Size, slot: Size }
 
 data World {
-  slots: [Slot; 4],
-  crates: [Crate; 4],
+  slots: List<Slot>,
+  crates: List<Crate>,
   is_c_listed: Bool,
   entries: [[Index?; 3]; 3],
-  turns: List<Turn>,
+  start: List<Turn>,
+  stops: List<List<Turn>>,
 }
 
 fn Slot.arm(self) -> Int { 2 * @x + 1 }
@@ -104,16 +107,30 @@ fn World.failures(self, aboard: [Turn]) -> List<Text> {
   unweighed = aboard.filter(turn => @crates[turn.crate].weight is none)
   if not unweighed.is_empty() { return found + ["balance: {label(unweighed)}"] }
 
-  // The aircraft is 4 kg at 4 m, so the center of gravity is the mean of a list with an arm for
-  // each kilogram.
+  arms = @arms(aboard)
+  if not 3.0 <= F64(arms.sum()) / F64(arms.size) <= 5.0 { found.push("balance: {label(aboard)}") }
+
+  found
+}
+
+// The aircraft is 4 kg at 4 m, so the center of gravity is the mean of a list with an arm for each
+// kilogram.
+fn World.arms(self, aboard: [Turn]) -> List<Int> {
   var arms = List.filled(4, 4)
   for turn in aboard {
     if @crates[turn.crate].weight is some(weight) { arms.grow_by(weight, @slots[turn.slot].arm()) }
   }
 
-  if not 3.0 <= F64(arms.sum()) / F64(arms.size) <= 5.0 { found.push("balance: {label(aboard)}") }
+  arms
+}
 
-  found
+fn World.shown_center(self, aboard: [Turn]) -> Text {
+  if aboard.any(turn => @crates[turn.crate].weight is none) { return "unknown" }
+  arms = @arms(aboard)
+  mean = F64(arms.sum()) / F64(arms.size)
+  rounding: Round = if mean < 3.0 { :floor } else if mean > 5.0 { :ceiling } else { :half_even }
+  millimeters = arms.sum().mul_div(1000, arms.size, rounding) else panic("the world is small")
+  "{millimeters / 1000}.{(millimeters % 1000).zero_pad(3)}"
 }
 
 fn Slot.position(self) -> Position {
@@ -134,7 +151,7 @@ fn Crate.container(self) -> Container {
   }
 }
 
-fn World.inputs(self, steps: [Step]) -> Inputs {
+fn World.inputs(self, plan: Plan) -> Inputs {
   var positions = Map<Text, Position>(), containers = Map<Text, Container>()
   for i, slot in @slots { positions["P{i}"] = slot.position() }
   for i, crate in @crates { containers["C{i}"] = crate.container() }
@@ -156,32 +173,164 @@ fn World.inputs(self, steps: [Step]) -> Inputs {
     },
     table: Table { separation_m },
     containers,
-    plan: Plan { stops: [Stop { name: "FRA", steps }] },
+    plan,
   }
 }
 
-test "the report has the model's failures and no others" (world: World) {
-  var aboard = List<Turn>(), steps = List<Step>(), expected = Set<Text>()
-  for turn in world.turns {
-    if aboard.find_where(other => other.crate == turn.crate) is some(at) {
-      _ = aboard.remove(at)
-      steps.push(unload("C{turn.crate}"))
-    } else {
-      aboard.push(turn)
-      steps.push(load("C{turn.crate}", "P{turn.slot}"))
+// One stage, with the words that the table and the failures use for its step.
+data Snapshot { row: Text, step: Text, aboard: List<Turn> }
+
+fn World.play(self) -> (Plan, List<Snapshot>) {
+  var aboard = List<Turn>()
+  for turn in @start {
+    if not aboard.any(other => other.crate == turn.crate) { aboard.push(turn) }
+  }
+
+  placements =
+    aboard.map(turn => Placement { container: "C{turn.crate}", position: "P{turn.slot}" })
+  var plan = Plan { aboard: placements, stops: [] }
+  var snapshots: List<Snapshot> = [Snapshot { row: "start", step: "start", aboard }]
+  for stop, turns in @stops {
+    var steps = List<Step>()
+    for turn in turns {
+      action: Text = if aboard.find_where(other => other.crate == turn.crate) is some(at) {
+        _ = aboard.remove(at)
+        steps.push(unload("C{turn.crate}"))
+        "unload C{turn.crate}"
+      } else {
+        aboard.push(turn)
+        steps.push(load("C{turn.crate}", "P{turn.slot}"))
+        "load {label([turn])}"
+      }
+
+      snapshots.push(Snapshot { row: "S{stop} {action}", step: "S{stop}, {action}", aboard })
     }
 
-    for failure in world.failures(aboard) { expected.add("step {steps.size}: {failure}") }
+    plan.stops.push(Stop { name: "S{stop}", steps })
   }
 
-  inputs = world.inputs(steps)
-  text = report.write(inputs, judge(inputs))
-  var reported = Set<Text>()
-  for line in text.lines().filter(line => line.starts_with("step ")) {
-    parts = line.split_text(": ").list()
-    reported.add("{parts[0].cut_text(" (").0}: {parts[1]}: {parts[2]}")
+  (plan, snapshots)
+}
+
+// A report without its padding, its blank lines or the details of its failures.
+data Outline { rows: List<Text> = [], failures: Set<Text> = Set(), ending: List<Text> = [] }
+
+fn World.expected(self, snapshots: [Snapshot]) -> Outline {
+  var outline = Outline {}, failed = 0
+  for number, snapshot in snapshots {
+    failures = @failures(snapshot.aboard)
+    for failure in failures {
+      outline.failures.add("step {number} ({snapshot.step}): {failure}")
+    }
+
+    if not failures.is_empty() { failed += 1 }
+    result = if failures.is_empty() { "ok" } else { "FAIL" }
+    outline.rows.push("{number} {snapshot.row} {@shown_center(snapshot.aboard)} {result}")
   }
 
-  expect reported == expected
-  expect text.contains("\nPASS: ") == expected.is_empty()
+  var left_out = List<Text>()
+  for crate in 0..@crates.size {
+    if not snapshots.any(snapshot => snapshot.aboard.any(turn => turn.crate == crate)) {
+      left_out.push("C{crate}")
+    }
+  }
+
+  if not left_out.is_empty() {
+    outline.ending.push("Never aboard, so not checked: {left_out.join(", ")}")
+  }
+
+  checked = "{snapshots.size.with_noun("stage")} checked"
+  outline.ending.push(
+    if failed == 0 {
+      "PASS: {checked}, none failed"
+    } else {
+      "FAIL: {checked}, {failed.with_commas()} failed"
+    }
+  )
+  outline
+}
+
+fn outline_of(text: Str) -> Outline {
+  var outline = Outline {}
+  (table, rest) = text.cut_text("\n\n")
+  outline.rows = table.lines()[1..].map(row => row.words().list().join(" "))
+  for line in (rest else "").lines().filter(line => not line.is_empty()) {
+    if line.starts_with("step ") {
+      outline.failures.add(line.split_text(": ").list()[..3].join(": "))
+    } else {
+      outline.ending.push(line)
+    }
+  }
+
+  outline
+}
+
+fn expect_agreement(world: World) {
+  (plan, snapshots) = world.play()
+  inputs = world.inputs(plan)
+  expect outline_of(report.write(inputs, judge(inputs))) == world.expected(snapshots)
+}
+
+fn turns_of(pairs: [(Index, Index)]) -> List<Turn> {
+  pairs.map(((crate, slot)) => Turn { crate, slot })
+}
+
+test "in a small world, the report has the model's failures and no others" (
+  slots: [Slot; 4],
+  crates: [Crate; 4],
+  is_c_listed: Bool,
+  entries: [[Index?; 3]; 3],
+  start: List<(Index, Index)>,
+  stops: List<List<(Index, Index)>>,
+) {
+  expect_agreement(World {
+    slots: copy slots[..],
+    crates: copy crates[..],
+    is_c_listed,
+    entries,
+    start: turns_of(start),
+    stops: stops.map(turns_of),
+  })
+}
+
+// There are 32 slots that don't overlap, and a harmless crate for each. `oddities` replaces a few
+// of the crates, and about one turn in 50 goes to a slot that may be another crate's.
+fn large_world(
+  seed: u64,
+  oddities: [Crate],
+  is_c_listed: Bool,
+  entries: [[Index?; 3]; 3],
+) -> World {
+  var rng = random.new(seed), slots = List<Slot>()
+  for x in 0..4 {
+    for y in [0, 2] {
+      for z in 0..4 { slots.push(Slot { x, y, z, limit: 2 }) }
+    }
+  }
+
+  var crates = slots.map(_ => Crate { weight: 1 + rng.below(2), sides: [2; 3], has: [false; 3] })
+  for crate in oddities { crates[rng.below(32)] = crate }
+
+  // The slots are in order from nose to tail, so a run of them is often out of balance.
+  var runs = List<List<Turn>>()
+  for longest in [32, 12, 12, 12] {
+    first = rng.below(32)
+    runs.push(List.filled_by(rng.below(longest + 1), i => {
+      crate = (first + i) % 32
+      Turn { crate, slot: if rng.below(50) == 0 { rng.below(32) } else { crate } }
+    }))
+  }
+
+  World { slots, crates, is_c_listed, entries, start: runs[0], stops: runs[1..] }
+}
+
+type Oddities = List<Crate> where it.size <= 3
+
+test "in a large world, the report has the model's failures and no others" (
+  seed: u64,
+  oddities: Oddities,
+  is_c_listed: Bool,
+  entries: [[Index?; 3]; 3],
+) {
+  expect_agreement(large_world(seed, oddities, is_c_listed, entries))
 }
