@@ -13,7 +13,7 @@ def span(start, end):
     return {"from": start, "to": end}
 
 
-def check(separation):
+def check(separation, cg=450, plan=None):
     """Neighbors are 1 m apart, and any two containers need `separation` between them."""
     classes = [str(n) for n in range(1, 10)]
     positions = {
@@ -27,10 +27,11 @@ def check(separation):
     size = {"length": 2, "width": 2, "height": 2}
     steps = [{"action": "load", "container": f"C{i}", "position": f"P{i}"} for i in range(COUNT)]
     steps += [{"action": "unload", "container": f"C{i}"} for i in range(COUNT)]
+    stops = [{"name": name, "steps": steps} for name in ["FRA", "DXB", "SIN"]]
     files = {
         "aircraft": {
             "weight_kg": 5_000_000,
-            "cg_m": 450,
+            "cg_m": cg,
             "cg_range_m": {"forward": 440, "aft": 460},
             "positions": positions,
         },
@@ -39,7 +40,7 @@ def check(separation):
             f"C{i}": {"weight_kg": 1000, "size_m": size, "classes": [classes[i % 9]]}
             for i in range(COUNT)
         },
-        "plan": {"stops": [{"name": name, "steps": steps} for name in ["FRA", "DXB", "SIN"]]},
+        "plan": plan or {"stops": stops},
     }
     for name, contents in files.items():
         with open(name, "w") as file:
@@ -57,3 +58,14 @@ unsafe = check(1.001)
 assert (unsafe.returncode, unsafe.stderr) == (1, ""), unsafe.stderr
 assert unsafe.stdout.endswith(f"FAIL: {STAGES:,} stages checked, {STAGES - 10:,} failed\n")
 assert unsafe.stdout.count(": segregation: ") == 3 * (COUNT - 1) ** 2
+
+# A hold that arrives full is checked too, and a balance failure names all that's in it.
+full = {"aboard": [{"container": f"C{i}", "position": f"P{i}"} for i in range(COUNT)], "stops": []}
+assert check(1, plan=full).returncode == 0
+
+tipped = check(1, cg=470, plan=full)
+names = ", ".join(f"C{i} at P{i}" for i in range(COUNT))
+assert tipped.returncode == 1
+assert [line for line in tipped.stdout.splitlines() if line.startswith("step ")] == [
+    f"step 0 (start): balance: {names}: CG 468.84 m is behind the aft limit, 460 m"
+]
