@@ -110,6 +110,85 @@ test "a mistake in a file gets no verdict, and the message says where it is" wit
   })
 }
 
+fn expect_refusal(outcome: CommandResult, file: Str, ending: Str) {
+  expect outcome.exit_code == 2 and outcome.stdout == ""
+  expect outcome.stderr.starts_with("holdcheck: {file}:") and outcome.stderr.ends_with("{ending}\n")
+}
+
+test "no limit, size or step is made up when its field is left out" with scenarios {
+  (file, original, field) = each(
+    ("aircraft", `"weight_kg": 42000,`, "weight_kg"),
+    ("aircraft", `"cg_m": 18.9,`, "cg_m"),
+    ("aircraft", `"cg_range_m": {"forward": 18.2, "aft": 19.2},`, "cg_range_m"),
+    ("aircraft", `"forward": 18.2,`, "cg_range_m.forward"),
+    ("aircraft", `, "aft": 19.2`, "cg_range_m.aft"),
+    ("aircraft", `"max_weight_kg": 1134,`, "positions.11.max_weight_kg"),
+    ("aircraft", `"arm_m": 8.2,`, "positions.11.arm_m"),
+    ("aircraft", `"y": {"from": -1.25, "to": 1.25},`, "positions.11.space_m.y"),
+    ("aircraft", `, "z": {"from": 0, "to": 1.2}`, "positions.11.space_m.z"),
+    ("aircraft", `"from": 0,`, "positions.11.space_m.z.from"),
+    ("containers", `"size_m": {"length": 1.53, "width": 2.44, "height": 1.14},`, "MAIL.size_m"),
+    ("containers", `"length": 1.53,`, "MAIL.size_m.length"),
+    ("containers", `"width": 2.44,`, "MAIL.size_m.width"),
+    ("containers", `, "height": 1.14`, "MAIL.size_m.height"),
+    ("plan", `"action": "load",`, "stops[0].steps[0].action"),
+    ("plan", `, "position": "42"`, "stops[0].steps[0].position"),
+  )
+  with_example(() => expect_refusal(run_edited(file, original, ""), file, " {field}: is needed"))
+}
+
+test "a plan with no stops or no steps has to say so" with scenarios {
+  (plan, field) = each((`{}`, "stops"), (`{"stops": [{"name": "FRA"}]}`, "stops[0].steps"))
+  with_example(() => {
+    write_file("plan", plan)
+    expect_refusal(run_command("aircraft table containers plan"), "plan", " {field}: is needed")
+  })
+}
+
+test "no file can have a field that would be ignored" with scenarios {
+  (file, original, replacement) = each(
+    ("aircraft", `"arm_m"`, `"max_height_m": 1, "arm_m"`),
+    ("table", `"separation_m"`, `"forbidden": [], "separation_m"`),
+    ("containers", `"classes"`, `"subsidiary": ["3"], "classes"`),
+    ("plan", `"unload",`, `"unload", "position": "11",`),
+  )
+  with_example(
+    () => expect_refusal(run_edited(file, original, replacement), file, "isn't allowed here")
+  )
+}
+
+test "a number is read up to the end of its range, and refused a step past it" with scenarios {
+  weights = "must be more than 0 and at most 1000000000"
+  coordinates = "must be -100000 to 100000"
+  sizes = "must be more than 0 and at most 200000"
+  distances = "must be 0 to 200000"
+  (file, field, original, last, past, message, exit_code) = each(
+    ("aircraft", "weight_kg", "42000", "1000000000", "1000000000.001", weights, 0),
+    ("containers", "weight_kg", "640", "0.001", "0", weights, 0),
+    ("aircraft", "forward", "18.2", "-100000", "-100000.001", coordinates, 0),
+    ("aircraft", "aft", "19.2", "100000", "100000.001", coordinates, 0),
+    ("containers", "width", "2.44", "0.001", "0", sizes, 0),
+    ("containers", "width", "2.44", "200000", "200000.001", sizes, 1),
+    ("table", "5.1", "3", "0", "-0.001", distances, 0),
+    ("table", "5.1", "3", "200000", "200000.001", distances, 1),
+  )
+  key = "\"{field}\": "
+  with_example(() => {
+    text = read_file(file) else panic("the example has that file")
+    expect run_edited(file, key + original, key + last).exit_code == exit_code
+    write_file(file, text)
+    expect_refusal(run_edited(file, key + original, key + past), file, "{field}: {message}")
+  })
+}
+
+test "a name can't forge a line in the message for an impossible step" with scenarios {
+  stderr = `holdcheck: plan: step 2 (FRA, load A\x0aPASS at 41): container A\x0aPASS isn't in the containers file`
+  with_example(() => {
+    expect run_edited("plan", "PAINT", `A\nPASS`)
+      == CommandResult { exit_code: 2, stderr: stderr + "\n" }
+  })
+}
+
 test "a missing file or argument gets no verdict" with scenarios {
   with_example(() => {
     expect run_command("aircraft table containers x")
