@@ -4,8 +4,8 @@ import ./balance { Balance, balance_of, is_balanced, is_true_balance }
 import ./cargo { LimitBreach, Stowed, breaks_limit, is_within_limits, limit_breaches }
 import ./geometry { share_room }
 import ./segregation {
-  Conflict, Table, are_listed, are_segregated, is_conflict_between, is_conflict_within, is_unlisted,
-  may_share_container,
+  ClassPair, Conflict, Table, allows, are_listed, are_segregated, is_conflict_between,
+  is_conflict_within, is_unlisted, may_share_container, speaks_for,
 }
 
 // A broken rule, and the one or two containers that break it.
@@ -30,8 +30,22 @@ pub fn inspect(aircraft: Aircraft, table: Table, aboard: [Stowed]) -> Inspection
     invariant every breach in breaches { is_breach(table, aboard, breach) }
     invariant names_breaches_of_first(table, aboard, at, breaches)
 
+    spec known = breaches
     breaches.append(own_breaches(table, stowed))
     breaches.append(aboard[..at].flat_map(earlier => pair_breaches(table, earlier, stowed)))
+
+    // Each part of the list still names what it did. These steps keep the proof quick.
+    prove names_breaches_of_first(table, aboard, at, breaches) by {
+      names_no_less(table, known, breaches)
+    }
+
+    prove names_own_breaches(table, stowed, breaches) by {
+      names_no_less(table, own_breaches(table, stowed), breaches)
+    }
+
+    prove every i in 0..at { names_pair_breaches(table, aboard[i], stowed, breaches) } by {
+      names_no_less(table, pair_breaches(table, aboard[i], stowed), breaches)
+    }
   }
 
   Inspection { balance: balance_of(aircraft, aboard), breaches }
@@ -113,21 +127,54 @@ spec fn is_breach(table: Table, aboard: [Stowed], breach: Breach) -> Bool {
 }
 
 spec fn names_own_breaches(table: Table, stowed: Stowed, breaches: [Breach]) -> Bool {
-  (every limit: LimitBreach {
-    if breaks_limit(stowed, limit) { breaches.has(:limit(stowed, limit)) }
-  })
-    and (every class in stowed.container.classes {
+  opaque
+  names_broken_limits(stowed, breaches)
+    and names_conflicts_within(table, stowed, breaches)
+    and every class in stowed.container.classes {
       table.separation_m.has(class) or breaches.has(:unlisted_class(stowed, class))
-    })
-    and (may_share_container(table, stowed)
-      or any breach in breaches { breach is :conflict_within(named, _) and named == stowed })
+    }
+}
+
+spec fn names_broken_limits(stowed: Stowed, breaches: [Breach]) -> Bool {
+  every limit: LimitBreach {
+    if breaks_limit(stowed, limit) { breaches.has(:limit(stowed, limit)) }
+  }
+}
+
+spec fn names_conflicts_within(table: Table, stowed: Stowed, breaches: [Breach]) -> Bool {
+  space = stowed.position.space_m
+  every first in stowed.container.classes {
+    every second in stowed.container.classes {
+      if first < second and not allows(table, first, space, second, space) {
+        any breach in breaches {
+          breach is :conflict_within(named, conflict)
+            and named == stowed
+            and speaks_for(table, conflict, ClassPair { first, second })
+        }
+      }
+    }
+  }
 }
 
 spec fn names_pair_breaches(table: Table, a: Stowed, b: Stowed, breaches: [Breach]) -> Bool {
+  opaque
   (not share_room(a.position.space_m, b.position.space_m) or breaches.has(:overlap(a, b)))
-    and (are_segregated(table, a, b) or any breach in breaches {
-      breach is :conflict_between(first, second, _) and first == a and second == b
-    })
+    and names_conflicts_between(table, a, b, breaches)
+}
+
+spec fn names_conflicts_between(table: Table, a: Stowed, b: Stowed, breaches: [Breach]) -> Bool {
+  every first in a.container.classes {
+    every second in b.container.classes {
+      if not allows(table, first, a.position.space_m, second, b.position.space_m) {
+        any breach in breaches {
+          breach is :conflict_between(one, other, conflict)
+            and one == a
+            and other == b
+            and speaks_for(table, conflict, ClassPair { first, second })
+        }
+      }
+    }
+  }
 }
 
 spec fn names_breaches_of_first(
@@ -152,4 +199,15 @@ pub spec fn is_inspection_of(
   is_true_balance(aircraft, aboard, inspection.balance)
     and names_breaches_of_first(table, aboard, aboard.size, inspection.breaches)
     and every breach in inspection.breaches { is_breach(table, aboard, breach) }
+}
+
+proof fn names_no_less(table: Table, part: [Breach], whole: [Breach]) {
+  require every breach in part { whole.has(breach) }
+  claim every stowed: Stowed {
+    if names_own_breaches(table, stowed, part) { names_own_breaches(table, stowed, whole) }
+  }
+
+  claim every a: Stowed, b: Stowed {
+    if names_pair_breaches(table, a, b, part) { names_pair_breaches(table, a, b, whole) }
+  }
 }

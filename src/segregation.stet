@@ -152,7 +152,7 @@ spec fn entry(table: Table, row: Text, column: Text) -> Distance? {
 }
 
 // The table has an entry for classes a and b, and the spaces meet each entry that it has.
-spec fn allows(table: Table, a: Text, a_space: Space, b: Text, b_space: Space) -> Bool {
+pub spec fn allows(table: Table, a: Text, a_space: Space, b: Text, b_space: Space) -> Bool {
   (entry(table, a, b) is not none or entry(table, b, a) is not none)
     and (if entry(table, a, b) is some(least) { are_apart(a_space, b_space, least) } else { true })
     and (if entry(table, b, a) is some(least) { are_apart(a_space, b_space, least) } else { true })
@@ -208,7 +208,15 @@ spec fn is_true_conflict(table: Table, here: Space, there: Space, conflict: Conf
   }
 }
 
-// A pair with no entry is named, and one that's too close gives way only to one that's as strict.
+// A pair with no entry is named itself, and one that's too close gives way only to one as strict.
+pub spec fn speaks_for(table: Table, conflict: Conflict, pair: ClassPair) -> Bool {
+  match conflict {
+    :no_entry(classes) => classes == pair
+    :too_close(separation, _) =>
+      has_entry(table, pair) and asks_no_more_than(table, pair, separation.required)
+  }
+}
+
 spec fn is_allowed_or_named(
   table: Table,
   pair: ClassPair,
@@ -216,10 +224,8 @@ spec fn is_allowed_or_named(
   there: Space,
   conflicts: [Conflict],
 ) -> Bool {
-  if not has_entry(table, pair) { return conflicts.has(:no_entry(pair)) }
-  allows(table, pair.first, here, pair.second, there) or any conflict in conflicts {
-    conflict is :too_close(separation, _) and asks_no_more_than(table, pair, separation.required)
-  }
+  allows(table, pair.first, here, pair.second, there)
+    or any conflict in conflicts { speaks_for(table, conflict, pair) }
 }
 
 pub spec fn is_conflict_between(table: Table, a: Stowed, b: Stowed, conflict: Conflict) -> Bool {
