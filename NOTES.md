@@ -21,6 +21,7 @@
    classes.
 5. A missing weight or an unlisted class is never assumed safe.
 6. Every failure names the step, the containers and the rule, and a safe plan isn't refused.
+7. A check exits with 0 or 1 only once its whole report has been written.
 
 ## Other rules
 - Steps are numbered through the whole plan, and the start is step 0.
@@ -34,6 +35,9 @@
 - A weight that's left out or null is missing. A weight of 0 or less is a mistake in the file.
 - An unknown field, a repeated name and a fourth decimal place are mistakes too, and so is a class
   that's in one of the table's entries but has no row.
+- Two stops may have the same name. A container may give a class twice, and the report may then
+  repeat a line.
+- A number may be written in quotes.
 - Names and classes match only as they're spelled: 5 doesn't cover 5.1.
 - If two rows of the table disagree on a pair, the larger distance holds.
 - A container is never turned to make it fit, and boxes that only touch don't overlap.

@@ -56,16 +56,41 @@ Distance is the shortest straight line between the two positions' boxes, so it h
 goods lie inside them. [NOTES.md](NOTES.md) has the open questions and the finer points.
 
 ## What's proved, and what's tested
-Proved for all inputs, from the files' values once they're read, to the verdict:
+Proved for all inputs, from the files' values once they're read:
+- A plan gets a verdict unless one of its steps is impossible. Then the step that's picked is the
+  first impossible one, and its reason is true.
 - The stages are the start and the state after each step, in order. Each holds exactly the containers
   that the plan has put there.
-- Whenever there's a verdict, a stage passes exactly when it breaks none of the rules above, and the
-  plan passes exactly when every stage does. Rounding never changes that.
+- A stage passes exactly when it breaks none of the rules above, and the plan passes exactly when
+  every stage does. Rounding never changes that.
 - No plan passes with a missing weight or an unlisted class aboard at any stage.
 - An aircraft that's called balanced wouldn't tip backward on a pivot at its aft limit, or forward
   on one at its forward limit.
 - When two boxes are far enough apart, so is every point of one from every point of the other.
+- Every rule that a stage breaks is found, with the containers that break it, and nothing that's
+  found is false. Containers that are too close are found with their strictest separation. The CG
+  that's found is less than a millimeter from the true one, and on the same side of each limit.
+- Each finding is passed on to be worded as one line of the report, with its step, its rule and its
+  containers. The report is the table of stages, those lines and an ending, with nothing left out.
+  Its summary says PASS only if the plan passes.
 
-Only tested: reading the files, the exit code, and the printed report, including the CG that it
-shows and the step, rule and containers that each failure names. Those names are compared with an
-independent model's on generated plans. The ranges of numbers are checked as each file is read.
+Proved of the command, once its command line is understood:
+- What's judged is just what the JSON reader returned for the four named files.
+- It exits with 0 or 1 only after it has printed the whole report, and with 0 only if the plan
+  passes. It exits with 2 exactly when a file can't be read or is refused, a step is impossible, or
+  the report can't be written.
+- No contents of the files make it crash, unless memory runs out.
+
+The proofs rely on the claims of Stet's own libraries. They stop at these jobs, which are only tested:
+- Reading the command line, and turning JSON into values. That includes which fields are needed, and
+  which are refused.
+- Wording: the text of each failure's line, the table of stages, the list of containers that are
+  never aboard, the summary's counts and the error messages. The report is compared with an
+  independent model's, on generated plans with a starting load, several stops and up to 32
+  containers. That leaves out the detail that ends each failure's line, which has example tests.
+
+Checked at run time, as each file is read: the range of each number, that a span or a CG range isn't
+backward, that a position's arm is inside it, and that each class in the table has a row.
+
+The scripts in [test/](test) run the built program on a hold of 300 containers, and with outputs
+that can't take its report.
