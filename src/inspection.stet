@@ -27,7 +27,11 @@ pub fn inspect(aircraft: Aircraft, table: Table, aboard: [Stowed]) -> Inspection
   var breaches = List<Breach>()
   for at, stowed in aboard {
     invariant breaches.is_empty() == are_first_safe(table, aboard, at)
+
+    // Nothing that has been found so far is false.
     invariant every breach in breaches { is_breach(table, aboard, breach) }
+
+    // Nothing has been missed among the containers before this one.
     invariant names_breaches_of_first(table, aboard, at, breaches)
 
     spec known = breaches

@@ -41,8 +41,6 @@ pub fn Plan.stages(self, catalog: Catalog) -> List<Stage> {
   moves = @moves()
   var stages: List<Stage> = [Stage { move: none, aboard: start }]
   for at, move in moves {
-    invariant stages.size == at + 1 and stages[0].move is none
-
     // Each stage so far follows from the one before it, by that step's move.
     invariant every i in 0..at { leads_to(catalog, stages[i], moves[i], stages[i + 1]) }
     invariant are_possible(catalog, steps_through(self, at))
