@@ -74,7 +74,7 @@ Proved for all inputs, from the files' values once they're read:
   containers. The report is the table of stages, those lines and an ending, with nothing left out.
   Its summary says PASS only if the plan passes.
 
-Proved of the command, once its command line is understood:
+Proved of the command, when its command line names four files and doesn't ask for help:
 - What's judged is just what the JSON reader returned for the four named files.
 - It exits with 0 or 1 only after it has printed the whole report, and with 0 only if the plan
   passes. It exits with 2 exactly when a file can't be read or is refused, a step is impossible, or

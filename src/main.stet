@@ -92,8 +92,6 @@ fn read_inputs(options: Options) -> Inputs {
 }
 
 fn run(options: Options) -> u8 {
-  // A crash would refuse a safe plan too.
-  claim never panics
   claim fails == (read_inputs failed or judge failed or io.write_stdout failed)
 
   // A code is only given once the whole report has been printed, and it's that report's verdict.
@@ -122,6 +120,9 @@ fn run(options: Options) -> u8 {
 }
 
 fn main() -> u8 {
+  // A crash would refuse a safe plan too.
+  claim never panics
+
   // Once the command line is understood, the code is run's, or 2 if that gave no verdict.
   claim cli.read<Options> failed or run returned result or (run failed and result == 2)
   claim before run(options) { cli.read<Options> returned options }
