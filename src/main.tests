@@ -85,6 +85,14 @@ test "a missing weight or an unlisted class turns a safe plan into a failure" wi
   })
 }
 
+test "a class that's given for each package counts once" with scenarios {
+  with_example(() => {
+    once = run_edited("containers", `["5.1"]`, `["7", "5.1"]`)
+    expect once.exit_code == 1
+    expect run_edited("containers", `["7", "5.1"]`, `["7", "5.1", "7", "5.1"]`) == once
+  })
+}
+
 test "a mistake in a file gets no verdict, and the message says where it is" with scenarios {
   (file, original, replacement, message) = each(
     ("containers", `"PARTS"`, `"MAIL"`, ":3: MAIL: appears twice"),

@@ -13,7 +13,7 @@ def span(start, end):
     return {"from": start, "to": end}
 
 
-def check(separation, cg=450, plan=None):
+def check(separation, cg=450, plan=None, packages=1, timeout=None):
     """Neighbors are 1 m apart, and any two containers need `separation` between them."""
     classes = [str(n) for n in range(1, 10)]
     positions = {
@@ -37,7 +37,7 @@ def check(separation, cg=450, plan=None):
         },
         "table": {"separation_m": {a: {b: separation for b in classes} for a in classes}},
         "containers": {
-            f"C{i}": {"weight_kg": 1000, "size_m": size, "classes": [classes[i % 9]]}
+            f"C{i}": {"weight_kg": 1000, "size_m": size, "classes": [classes[i % 9]] * packages}
             for i in range(COUNT)
         },
         "plan": plan or {"stops": stops},
@@ -46,7 +46,8 @@ def check(separation, cg=450, plan=None):
         with open(name, "w") as file:
             json.dump(contents, file)
 
-    return subprocess.run([os.environ["PROGRAM"], *files], capture_output=True, text=True)
+    command = [os.environ["PROGRAM"], *files]
+    return subprocess.run(command, capture_output=True, text=True, timeout=timeout)
 
 
 safe = check(1)
@@ -69,3 +70,7 @@ assert tipped.returncode == 1
 assert [line for line in tipped.stdout.splitlines() if line.startswith("step ")] == [
     f"step 0 (start): balance: {names}: CG 468.84 m is behind the aft limit, 460 m"
 ]
+
+# A class that's given for each of a container's packages costs no more to check than one. This takes
+# a fraction of a second, and comparing every package with every other would take hours.
+assert check(1, plan=full, packages=1000, timeout=30).stdout == check(1, plan=full).stdout
