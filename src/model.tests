@@ -16,9 +16,12 @@ type Index = Int where 0 <= it <= 3
 type Small = Int where 1 <= it <= 3
 type Class = a | b | c
 
+// The class of each package in a crate, so they're in any order and may repeat.
+type Packages = List<Class> where it.size <= 4
+
 // Every slot is a 2 m cube, with this corner.
 data Slot { x: Index, y: Index, z: Index, limit: Small }
-data Crate { weight: Small?, sides: [Small; 3], has: [Bool; 3] }
+data Crate { weight: Small?, sides: [Small; 3], classes: Packages }
 
 // A turn unloads its crate if that's aboard, and otherwise loads it.
 data Turn { crate: Size, slot: Size }
@@ -35,8 +38,6 @@ data World {
 fn Slot.arm(self) -> Int { 2 * @x + 1 }
 
 fn Slot.corner(self) -> [Int; 3] { [2 * @x, @y, 2 * @z] }
-
-fn Crate.classes(self) -> List<Class> { Class.all.filter(class => @has[Int(class)]) }
 
 fn World.lists(self, class: Class) -> Bool { class != :c or @is_c_listed }
 
@@ -82,11 +83,11 @@ fn World.failures(self, aboard: [Turn]) -> List<Text> {
     }
 
     if crate.sides.has(3) { found.push("size limit: {label([turn])}") }
-    if crate.classes().any(class => not @lists(class)) {
+    if crate.classes.any(class => not @lists(class)) {
       found.push("unlisted class: {label([turn])}")
     }
 
-    if crate.classes().any(p => crate.classes().any(q => p != q and @are_unsafe(p, q, 0))) {
+    if crate.classes.any(p => crate.classes.any(q => p != q and @are_unsafe(p, q, 0))) {
       found.push("segregation: {label([turn])}")
     }
 
@@ -97,8 +98,7 @@ fn World.failures(self, aboard: [Turn]) -> List<Text> {
       }
 
       squared = squared_distance(slot, there)
-      if crate.classes()
-          .any(p => @crates[other.crate].classes().any(q => @are_unsafe(p, q, squared))) {
+      if crate.classes.any(p => @crates[other.crate].classes.any(q => @are_unsafe(p, q, squared))) {
         found.push("segregation: {label([turn, other])}")
       }
     }
@@ -147,7 +147,7 @@ fn Crate.container(self) -> Container {
       width: Length(@sides[1]),
       height: Length(@sides[2]),
     },
-    classes: @classes().map(class => "{class.name}"),
+    classes: @classes.map(class => "{class.name}"),
   }
 }
 
@@ -268,7 +268,14 @@ fn outline_of(text: Str) -> Outline {
 fn expect_agreement(world: World) {
   (plan, snapshots) = world.play()
   inputs = world.inputs(plan)
-  expect outline_of(report.write(inputs, judge(inputs))) == world.expected(snapshots)
+  text = report.write(inputs, judge(inputs))
+  expect outline_of(text) == world.expected(snapshots)
+
+  // Nothing is said twice, which an outline's set of failures wouldn't show.
+  var said = Set<Str>()
+  for line in text.lines() {
+    if not line.is_empty() { expect said.add(line) }
+  }
 }
 
 fn turns_of(pairs: [(Index, Index)]) -> List<Turn> {
@@ -308,7 +315,7 @@ fn large_world(
     }
   }
 
-  var crates = slots.map(_ => Crate { weight: 1 + rng.below(2), sides: [2; 3], has: [false; 3] })
+  var crates = slots.map(_ => Crate { weight: 1 + rng.below(2), sides: [2; 3], classes: [] })
   for crate in oddities { crates[rng.below(32)] = crate }
 
   // The slots are in order from nose to tail, so a run of them is often out of balance.
