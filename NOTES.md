@@ -35,8 +35,8 @@
 - A weight that's left out or null is missing. A weight of 0 or less is a mistake in the file.
 - An unknown field, a repeated name and a fourth decimal place are mistakes too, and so is a class
   that's in one of the table's entries but has no row.
-- Two stops may have the same name. A container may give a class twice, and the report may then
-  repeat a line.
+- Two stops may have the same name.
+- A container may give a class more than once, and it counts once.
 - A number may be written in quotes.
 - Names and classes match only as they're spelled: 5 doesn't cover 5.1.
 - If two rows of the table disagree on a pair, the larger distance holds.

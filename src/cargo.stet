@@ -4,7 +4,24 @@ import ./aircraft { Position }
 import ./units { Length, Weight }
 
 // `classes` has no default, so a container is only free of dangerous goods if its file says so.
-pub data Container is Json { weight_kg: Weight?, size_m: Dimensions, classes: List<Text> }
+pub data Container is Json { weight_kg: Weight?, size_m: Dimensions, classes: Classes }
+
+// A container's hazard classes. Its file may give one for each package, and each counts once.
+pub type Classes { pub readonly names: List<Text> }
+  claim @names.all_distinct(name => name)
+
+pub fn Classes.new(given: [Text]) -> Classes {
+  // No hazard is dropped along with the repeats.
+  claim every name: Text { result.names.has(name) == given.has(name) }
+
+  Classes { names: Set.of(given).keys() }
+}
+
+pub Classes is StandIn {
+  fn stand_in(self) -> List<Text> { @names }
+
+  fn from_stand_in(take given: List<Text>) -> Classes? { Classes(given) }
+}
 
 // Along x, y and z. A container is never turned to make it fit.
 pub data Dimensions is Json { length: Length, width: Length, height: Length }

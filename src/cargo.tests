@@ -43,3 +43,10 @@ test "a container isn't read with a false weight, or without its classes" {
   text = `{"size_m":{"length":1,"width":1,"height":1},` + fields + `}`
   expect json.decode_strict<Container>(text) fails json.Error { .. }
 }
+
+test "every class in a file is read once, in the order that it first comes" (given: List<Text>) {
+  var expected = List<Text>()
+  for name in given { expected.push_unique(name) }
+
+  expect json.decode_strict<Classes>(json.encode(given + given)).names == expected
+}

@@ -61,7 +61,8 @@ fn own_breaches(table: Table, stowed: Stowed) -> List<Breach> {
   claim names_own_breaches(table, stowed, result)
 
   limit_breaches(stowed).map(breach => Breach.limit(stowed, breach))
-    + table.unlisted(stowed.container.classes).map(class => Breach.unlisted_class(stowed, class))
+    + table.unlisted(stowed.container.classes.names)
+      .map(class => Breach.unlisted_class(stowed, class))
     + table.conflicts_within(stowed).map(conflict => Breach.conflict_within(stowed, conflict))
 }
 
@@ -81,7 +82,7 @@ fn pair_breaches(table: Table, a: Stowed, b: Stowed) -> List<Breach> {
 
 spec fn is_safe_alone(table: Table, stowed: Stowed) -> Bool {
   is_within_limits(stowed)
-    and are_listed(table, stowed.container.classes)
+    and are_listed(table, stowed.container.classes.names)
     and may_share_container(table, stowed)
 }
 
@@ -105,7 +106,7 @@ spec fn is_own_breach(table: Table, stowed: Stowed, breach: Breach) -> Bool {
   match breach {
     :limit(named, limit) => named == stowed and breaks_limit(stowed, limit)
     :unlisted_class(named, class) =>
-      named == stowed and is_unlisted(table, stowed.container.classes, class)
+      named == stowed and is_unlisted(table, stowed.container.classes.names, class)
     :conflict_within(named, conflict) =>
       named == stowed and is_conflict_within(table, stowed, conflict)
     :overlap(_, _) | :conflict_between(_, _, _) => false
@@ -134,7 +135,7 @@ spec fn names_own_breaches(table: Table, stowed: Stowed, breaches: [Breach]) -> 
   opaque
   names_broken_limits(stowed, breaches)
     and names_conflicts_within(table, stowed, breaches)
-    and every class in stowed.container.classes {
+    and every class in stowed.container.classes.names {
       table.separation_m.has(class) or breaches.has(:unlisted_class(stowed, class))
     }
 }
@@ -147,8 +148,8 @@ spec fn names_broken_limits(stowed: Stowed, breaches: [Breach]) -> Bool {
 
 spec fn names_conflicts_within(table: Table, stowed: Stowed, breaches: [Breach]) -> Bool {
   space = stowed.position.space_m
-  every first in stowed.container.classes {
-    every second in stowed.container.classes {
+  every first in stowed.container.classes.names {
+    every second in stowed.container.classes.names {
       if first < second and not allows(table, first, space, second, space) {
         any breach in breaches {
           breach is :conflict_within(named, conflict)
@@ -167,8 +168,8 @@ spec fn names_pair_breaches(table: Table, a: Stowed, b: Stowed, breaches: [Breac
 }
 
 spec fn names_conflicts_between(table: Table, a: Stowed, b: Stowed, breaches: [Breach]) -> Bool {
-  every first in a.container.classes {
-    every second in b.container.classes {
+  every first in a.container.classes.names {
+    every second in b.container.classes.names {
       if not allows(table, first, a.position.space_m, second, b.position.space_m) {
         any breach in breaches {
           breach is :conflict_between(one, other, conflict)

@@ -3,7 +3,7 @@
 // and nearly safe, so that one failure is often all that's wrong with a full hold.
 import random
 import ./aircraft { Aircraft, Position, Range }
-import ./cargo { Container, Dimensions }
+import ./cargo { Classes, Container, Dimensions }
 import ./geometry { Space, Span }
 import ./plan { Placement, Plan, Step, Stop }
 import ./report
@@ -147,7 +147,7 @@ fn Crate.container(self) -> Container {
       width: Length(@sides[1]),
       height: Length(@sides[2]),
     },
-    classes: @classes.map(class => "{class.name}"),
+    classes: Classes(@classes.map(class => "{class.name}")),
   }
 }
 

@@ -1,7 +1,7 @@
 // Sample values that several modules' tests share.
 import json
 import ./aircraft { Aircraft, Position, Range }
-import ./cargo { Container, Dimensions, Stowage, Stowed }
+import ./cargo { Classes, Container, Dimensions, Stowage, Stowed }
 import ./geometry { Space, Span }
 import ./plan { Placement, Plan, Removal, Step, Stop }
 import ./segregation { Table }
@@ -23,7 +23,8 @@ pub fn position_at(arm: Coordinate) -> Position {
 
 // Exactly fills a sample position.
 pub fn container_of(weight: Weight?, classes: [Text] = []) -> Container {
-  Container { weight_kg: weight, size_m: Dimensions { length: 2, width: 1.5, height: 1 }, classes }
+  size_m = Dimensions { length: 2, width: 1.5, height: 1 }
+  Container { weight_kg: weight, size_m, classes: Classes(classes) }
 }
 
 pub fn stowed_at(arm: Coordinate, container: Container) -> Stowed {

@@ -97,8 +97,8 @@ fn class_pairs(firsts: [Text], seconds: [Text]) -> List<ClassPair> {
 pub fn Table.conflicts_between(self, a: Stowed, b: Stowed) -> List<Conflict> {
   claim result.is_empty() == are_segregated(self, a, b)
   claim every conflict in result { is_conflict_between(self, a, b, conflict) }
-  claim every first in a.container.classes {
-    every second in b.container.classes {
+  claim every first in a.container.classes.names {
+    every second in b.container.classes.names {
       is_allowed_or_named(
         self,
         ClassPair { first, second },
@@ -109,7 +109,7 @@ pub fn Table.conflicts_between(self, a: Stowed, b: Stowed) -> List<Conflict> {
     }
   }
 
-  pairs = class_pairs(a.container.classes, b.container.classes)
+  pairs = class_pairs(a.container.classes.names, b.container.classes.names)
   @conflicts(pairs, a.position.space_m, b.position.space_m)
 }
 
@@ -117,8 +117,8 @@ pub fn Table.conflicts_between(self, a: Stowed, b: Stowed) -> List<Conflict> {
 pub fn Table.conflicts_within(self, stowed: Stowed) -> List<Conflict> {
   claim result.is_empty() == may_share_container(self, stowed)
   claim every conflict in result { is_conflict_within(self, stowed, conflict) }
-  claim every first in stowed.container.classes {
-    every second in stowed.container.classes {
+  claim every first in stowed.container.classes.names {
+    every second in stowed.container.classes.names {
       space = stowed.position.space_m
       if first < second {
         is_allowed_or_named(self, ClassPair { first, second }, space, space, result)
@@ -126,7 +126,7 @@ pub fn Table.conflicts_within(self, stowed: Stowed) -> List<Conflict> {
     }
   }
 
-  classes = stowed.container.classes
+  classes = stowed.container.classes.names
   pairs = class_pairs(classes, classes).filter(pair => pair.first < pair.second)
   @conflicts(pairs, stowed.position.space_m, stowed.position.space_m)
 }
@@ -161,8 +161,8 @@ pub spec fn allows(table: Table, a: Text, a_space: Space, b: Text, b_space: Spac
 // This says nothing of "strictest": every class of one has to be allowed with every class of the
 // other.
 pub spec fn are_segregated(table: Table, a: Stowed, b: Stowed) -> Bool {
-  every a_class in a.container.classes {
-    every b_class in b.container.classes {
+  every a_class in a.container.classes.names {
+    every b_class in b.container.classes.names {
       allows(table, a_class, a.position.space_m, b_class, b.position.space_m)
     }
   }
@@ -170,8 +170,8 @@ pub spec fn are_segregated(table: Table, a: Stowed, b: Stowed) -> Bool {
 
 pub spec fn may_share_container(table: Table, stowed: Stowed) -> Bool {
   space = stowed.position.space_m
-  every a in stowed.container.classes {
-    every b in stowed.container.classes { a == b or allows(table, a, space, b, space) }
+  every a in stowed.container.classes.names {
+    every b in stowed.container.classes.names { a == b or allows(table, a, space, b, space) }
   }
 }
 
@@ -230,8 +230,8 @@ spec fn is_allowed_or_named(
 
 pub spec fn is_conflict_between(table: Table, a: Stowed, b: Stowed, conflict: Conflict) -> Bool {
   classes = classes_of(conflict)
-  a.container.classes.has(classes.first)
-    and b.container.classes.has(classes.second)
+  a.container.classes.names.has(classes.first)
+    and b.container.classes.names.has(classes.second)
     and is_true_conflict(table, a.position.space_m, b.position.space_m, conflict)
 }
 

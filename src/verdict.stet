@@ -50,7 +50,7 @@ pub fn judge(inputs: Inputs) -> Verdict {
     every stage in result.stages {
       every stowed in stage.aboard {
         stowed.container.weight_kg is not none
-          and every class in stowed.container.classes { inputs.table.separation_m.has(class) }
+          and every class in stowed.container.classes.names { inputs.table.separation_m.has(class) }
       }
     }
   }
