@@ -64,6 +64,7 @@ Proved for all inputs, from the files' values once they're read:
 - A stage passes exactly when it breaks none of the rules above, and the plan passes exactly when
   every stage does. Rounding never changes that.
 - No plan passes with a missing weight or an unlisted class aboard at any stage.
+- A container holds each of its classes once, and dropping the repeats loses none of them.
 - An aircraft that's called balanced wouldn't tip backward on a pivot at its aft limit, or forward
   on one at its forward limit.
 - When two boxes are far enough apart, so is every point of one from every point of the other.
@@ -88,6 +89,7 @@ The proofs rely on the claims of Stet's own libraries. They stop at these jobs, 
   never aboard, the summary's counts and the error messages. The report is compared with an
   independent model's, on generated plans with a starting load, several stops and up to 32
   containers. That leaves out the detail that ends each failure's line, which has example tests.
+- That no failure is reported twice at one step, which is tested on the same generated plans.
 
 Checked at run time, as each file is read: the range of each number, that a span or a CG range isn't
 backward, that a position's arm is inside it, and that each class in the table has a row.
