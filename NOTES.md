@@ -1,31 +1,11 @@
 # Notes
 
 ## Open questions about the spec
-1. **Two classes in one container that the table keeps apart.** The spec doesn't say whether they
-   may share it. They have no distance between them, so the container fails. That also refuses one
-   substance whose main and subsidiary hazards the table keeps apart. But a class that's kept apart
-   from itself passes in one container, however many times it's given there.
-2. **A pair of listed classes with no entry in the table.** The spec only speaks of an unlisted
-   class. A forgotten pair is as dangerous, so it fails too, and a safe pair needs an explicit 0.
-3. **One range for the center of gravity.** The spec speaks of "the allowed range", so the same one
-   holds at every stage, and only along the aircraft's length. Should takeoff have a narrower one?
-   Should a load that's all on one side fail?
-4. **Fuel.** The aircraft's own weight and center of gravity are the same at every stop. A planner
-   has to run the check once for each fuel state that matters, since a plan that passes with full
-   tanks can tip the aircraft once they're lighter. Should each stop give its own?
-5. **A forgotten step.** A container that's never aboard is listed in the report, but can't fail the
-   plan, even with no weight or an unlisted class. So a plan that forgets to load one, or to say that
-   it's aboard at the start, exits with 0. Cargo may also be aboard when the plan ends, with no
-   remark. Should either fail? That would rule out one containers file for several flights, or a
-   plan that ends at takeoff.
-6. **The way to a position.** The files give no doors, so a container may be loaded or unloaded past
-   one that blocks it, and nothing is checked while it's on its way. Should the hold have doors?
-7. **A weight that's far too small.** Any weight above 0 is believed. `1.500`, written for 1,500 kg
-   with a point between the thousands, is read as 1.5 kg, in quotes or not. Should there be a least
-   weight, such as an empty container's?
+None. The owner has decided the earlier ones, which are the first six of the other rules.
 
 ## Rules that must always hold
-1. A plan passes only if every stage passes: the start, and the state after each step.
+1. A plan passes only if every stage passes: the start, the state after each step and, with `flight`,
+   each takeoff and landing.
 2. The aircraft is never called balanced when its center of gravity is outside the allowed range,
    by however little.
 3. No container passes in a position that it's too heavy or too large for, or in space that another
@@ -35,14 +15,41 @@
 5. A missing weight or an unlisted class is never assumed safe.
 6. Every failure names the step, the containers and the rule, and a safe plan isn't refused.
 7. A check exits with 0 or 1 only once its whole report has been written.
+8. No takeoff or landing passes over a weight limit or outside the envelope, by however little, and a
+   safe one isn't refused.
+9. With `flight`, no leg between two stops goes unchecked, and no tank's fuel is ever guessed.
+10. Without `flight`, a plan gets the report that it got before flights were checked.
 
 ## Other rules
-- Steps are numbered through the whole plan, and the start is step 0.
+Decided by the owner:
+- Two classes that the table keeps apart can't share a container, even as one substance's main and
+  subsidiary hazards. A class that's kept apart from itself passes in one container.
+- A pair of listed classes with no entry in the table fails, so a safe pair needs an explicit 0.
+- `cg_range_m` holds at every stage, and the envelope at takeoff and landing as well. Both are only
+  along the aircraft's length. Fuel changes only as the plan says, and only with `flight`.
+- A container that's never aboard is listed, but can't fail the plan, even with no weight or an
+  unlisted class. Cargo may be aboard when the plan ends, with no remark.
+- The hold has no doors, so a container may be loaded or unloaded past one that blocks it.
+- Any weight above 0 is believed. `1.500` is 1.5 kg, in quotes or not.
+
+The rest:
+- Steps are numbered through the whole plan, and the start is step 0. Takeoffs and landings are
+  numbered among them.
 - A failure is reported again at every step for as long as it stands.
 - A balance failure names everything aboard, or just the unweighed containers if there are any.
 - A step is impossible if it names an unknown container or position, loads a container that's
-  aboard, or unloads one that isn't. The first such step is named, and nothing is checked.
-- A weight that's left out or null is missing. A weight of 0 or less is a mistake in the file.
+  aboard, or unloads one that isn't. So is a start, a fuel step or a landing whose fuel is refused.
+  The first such step is named, with every tank at fault in its list, and nothing is checked.
+- Landing fuel at the first stop, or for an aircraft without `flight`, belongs to no step. Its field
+  is named, ahead of any impossible step.
+- Fuel may move between tanks in flight, so only a landing's total is held to its takeoff's.
+- A takeoff's or a landing's failures follow the stage's others, state by state, with
+  `aircraft weight` before `envelope`. They name everything aboard. With an unweighed container
+  aboard there are none, since the stage already fails.
+- In those failures a weight is exact, the CG is rounded away from the envelope, and the limit into
+  it. The table rounds a weight up to a kilogram, and its CG by `cg_range_m` alone.
+- A weight that's left out or null is missing. A weight of 0 or less is a mistake in the file,
+  except that a tank may hold 0. `flight` and a list of fuel can't be null.
 - An unknown field, a repeated name and a number finer than a gram or a millimeter are mistakes too,
   and so is a class that's in one of the table's entries but has no row.
 - Two stops may have the same name.
