@@ -18,3 +18,6 @@ pub data Range is Json { forward: Coordinate, aft: Coordinate }
 // pallet's does the two container positions that it replaces.
 pub data Position is Json { max_weight_kg: Weight, arm_m: Coordinate, space_m: Space }
   where space_m.x.from <= arm_m <= space_m.x.to, "must have `arm_m` within its space's x"
+
+// Its fuel's weight acts at `arm_m` along x, however full it is.
+pub data Tank is Json { max_weight_kg: Weight, arm_m: Coordinate }

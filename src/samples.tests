@@ -1,11 +1,12 @@
 // Sample values that several modules' tests share.
 import json
-import ./aircraft { Aircraft, Position, Range }
+import ./aircraft { Aircraft, Position, Range, Tank }
 import ./cargo { Classes, Container, Dimensions, Stowage, Stowed }
+import ./fuel { FuelList }
 import ./geometry { Space, Span }
 import ./plan { Placement, Plan, Removal, Step, Stop }
 import ./segregation { Table }
-import ./units { Coordinate, Weight }
+import ./units { Coordinate, FuelWeight, Weight }
 import ./verdict { Inputs }
 
 // Takes 1000 kg, and is 2 m long, 1.5 m wide and 1 m high, with its middle at `arm`.
@@ -43,6 +44,17 @@ pub fn sample_aircraft() -> Aircraft {
   for arm in 2..=38 by 2 { positions["P{arm}"] = position_at(Coordinate(arm)) }
 
   Aircraft { weight_kg: 9000, cg_m: 20, cg_range_m: Range { forward: 19, aft: 21 }, positions }
+}
+
+pub fn sample_tanks() -> Map<Text, Tank> {
+  Map.of_pairs([
+    ("WING", Tank { max_weight_kg: 2000, arm_m: 20 }),
+    ("TAIL", Tank { max_weight_kg: 1500, arm_m: 30 }),
+  ])
+}
+
+pub fn fuel_of(wing: FuelWeight, tail: FuelWeight) -> FuelList {
+  Map.of_pairs([("WING", wing), ("TAIL", tail)])
 }
 
 // The rows disagree on 3 with 5.1, and there's no entry for 8 with 9.
