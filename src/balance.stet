@@ -1,7 +1,7 @@
 // The center of gravity of the aircraft and its cargo.
 import ./aircraft { Aircraft }
 import ./cargo { Stowed }
-import ./units { Coordinate, Meters }
+import ./units { Coordinate, Grams, Meters }
 
 // Where the center of gravity is. One that's out of range is rounded away from the range, so that
 // it never reads the same as the limit that it breaks.
@@ -19,60 +19,71 @@ pub fn balance_of(aircraft: Aircraft, aboard: [Stowed]) -> Balance {
 
   claim is_true_balance(aircraft, aboard, result)
 
-  var weight = i128(aircraft.weight_kg.units)
-  var moment = weight * aircraft.cg_m.units
-  for at, stowed in aboard {
-    invariant are_all_weighed(aboard[..at])
-    invariant weight == total_weight(aircraft, aboard[..at]) and weight > 0
-    invariant moment == total_moment(aircraft, aboard[..at])
-    invariant is_average_of_coordinates(moment, weight)
-
-    container_weight = stowed.container.weight_kg else return :unknown
-    weight += container_weight.units
-    moment += i128(container_weight.units) * stowed.position.arm_m.units
-  }
+  mass = weigh(aircraft, aboard) else return :unknown
 
   // Comparing moments needs no division, so nothing is rounded before the verdict.
-  if moment < weight * aircraft.cg_range_m.forward.units {
-    :nose_heavy(center(moment, weight, :floor))
-  } else if moment > weight * aircraft.cg_range_m.aft.units {
-    :tail_heavy(center(moment, weight, :ceiling))
+  if mass.moment < mass.grams * aircraft.cg_range_m.forward.units {
+    :nose_heavy(mass.center(:floor))
+  } else if mass.moment > mass.grams * aircraft.cg_range_m.aft.units {
+    :tail_heavy(mass.center(:ceiling))
   } else {
-    :in_range(center(moment, weight, :half_even))
+    :in_range(mass.center(:half_even))
   }
 }
 
-fn center(moment: i128, weight: i128, rounding: Round) -> Meters {
-  proved require is_average_of_coordinates(moment, weight)
+// A weight, and its moment about the datum in gram millimeters.
+pub data Mass { grams: Grams, moment: i128 }
+  where 0 < grams <= 1 << 98,  // No list of weights is long enough to reach this.
+    -100_000_000 * grams <= moment <= 100_000_000 * grams  // It acts at a Coordinate.
+
+// The whole aircraft, unless a container's weight is missing.
+pub fn weigh(aircraft: Aircraft, aboard: [Stowed]) -> Mass? {
+  claim (result is none) == not are_all_weighed(aboard)
+  claim if result is some(mass) {
+    mass.grams == total_weight(aircraft, aboard) and mass.moment == total_moment(aircraft, aboard)
+  }
+
+  var grams = i128(aircraft.weight_kg.units)
+  var moment = grams * aircraft.cg_m.units
+  for at, stowed in aboard {
+    invariant are_all_weighed(aboard[..at])
+    invariant grams == total_weight(aircraft, aboard[..at]) and grams > 0
+    invariant moment == total_moment(aircraft, aboard[..at])
+    invariant -100_000_000 * grams <= moment <= 100_000_000 * grams
+
+    weight = try stowed.container.weight_kg
+    grams += weight.units
+    moment += i128(weight.units) * stowed.position.arm_m.units
+  }
+
+  Mass { grams, moment }
+}
+
+pub fn Mass.center(self, rounding: Round) -> Meters {
   claim never panics
 
-  millimeters = moment.div_round(weight, rounding) else panic("the aircraft has a weight")
+  millimeters = @moment.div_round(@grams, rounding) else panic("a mass has a weight")
   Meters.units(Int.of(millimeters) else panic("an average of coordinates is a coordinate"))
 }
 
 // What follows is for claims. Its weights are in grams, and its lengths in millimeters.
-
-// A Coordinate is within 100,000 m of the datum.
-spec fn is_average_of_coordinates(moment: Int, weight: Int) -> Bool {
-  weight > 0 and -100_000_000 * weight <= moment <= 100_000_000 * weight
-}
 
 spec fn are_all_weighed(aboard: [Stowed]) -> Bool {
   every stowed in aboard { stowed.container.weight_kg is not none }
 }
 
 // The 0 never counts, since each claim that uses this also says that every weight is known.
-spec fn grams(stowed: Stowed) -> Int {
+spec fn container_grams(stowed: Stowed) -> Int {
   if stowed.container.weight_kg is some(weight) { weight.units } else { 0 }
 }
 
 spec fn total_weight(aircraft: Aircraft, aboard: [Stowed]) -> Int {
-  aircraft.weight_kg.units + aboard.sum(stowed => grams(stowed))
+  aircraft.weight_kg.units + aboard.sum(stowed => container_grams(stowed))
 }
 
 spec fn total_moment(aircraft: Aircraft, aboard: [Stowed]) -> Int {
   aircraft.weight_kg.units * aircraft.cg_m.units
-    + aboard.sum(stowed => grams(stowed) * stowed.position.arm_m.units)
+    + aboard.sum(stowed => container_grams(stowed) * stowed.position.arm_m.units)
 }
 
 // The weighted average location, moment / weight, is known and in range.
@@ -86,7 +97,7 @@ pub spec fn is_balanced(aircraft: Aircraft, aboard: [Stowed]) -> Bool {
 // Positive if the aircraft would tip onto its tail when it rests on a pivot, as a seesaw does.
 spec fn tailward_torque(aircraft: Aircraft, aboard: [Stowed], pivot: Coordinate) -> Int {
   aircraft.weight_kg.units * (aircraft.cg_m.units - pivot.units)
-    + aboard.sum(stowed => grams(stowed) * (stowed.position.arm_m.units - pivot.units))
+    + aboard.sum(stowed => container_grams(stowed) * (stowed.position.arm_m.units - pivot.units))
 }
 
 // It's out of range at the end that it says, and the center of gravity that it gives is rounded by

@@ -1,6 +1,6 @@
 // Sample values that several modules' tests share.
 import json
-import ./aircraft { Aircraft, Position, Range, Tank }
+import ./aircraft { Aircraft, Envelope, Point, Position, Range, Tank }
 import ./cargo { Classes, Container, Dimensions, Stowage, Stowed }
 import ./fuel { FuelList }
 import ./geometry { Space, Span }
@@ -55,6 +55,15 @@ pub fn sample_tanks() -> Map<Text, Tank> {
 
 pub fn fuel_of(wing: FuelWeight, tail: FuelWeight) -> FuelList {
   Map.of_pairs([("WING", wing), ("TAIL", tail)])
+}
+
+// It widens up to 11,000 kg, and then narrows.
+pub fn sample_envelope() -> Envelope {
+  [
+    Point { weight_kg: 9000, forward: 19.5, aft: 20.5 },
+    Point { weight_kg: 11_000, forward: 19.5, aft: 21 },
+    Point { weight_kg: 14_000, forward: 20, aft: 20.5 },
+  ]
 }
 
 // The rows disagree on 3 with 5.1, and there's no entry for 8 with 9.
