@@ -1,8 +1,10 @@
-import ./samples { container_of, sample_aircraft, stowed_at }
+import ./fuel { fill }
+import ./samples { container_of, fuel_of, sample_aircraft, sample_tanks, stowed_at }
 import ./units { Weight }
 
 fn balance_with(loads: [(Coordinate, Weight?)]) -> Balance {
-  balance_of(sample_aircraft(), loads.map(((arm, weight)) => stowed_at(arm, container_of(weight))))
+  aboard = loads.map(((arm, weight)) => stowed_at(arm, container_of(weight)))
+  balance_of(sample_aircraft(), Fuel.empty(), aboard)
 }
 
 test "an empty aircraft balances at its own center of gravity" {
@@ -12,6 +14,11 @@ test "an empty aircraft balances at its own center of gravity" {
 test "the center of gravity is the weighted average location" {
   expect balance_with([(10, 400), (36, 600)]) == :in_range(20.56)
   expect balance_with([(22, 500)]) == :in_range(20.105)
+}
+
+test "fuel counts as cargo does" {
+  fuel = fill(sample_tanks(), fuel_of(100, 500))
+  expect balance_of(sample_aircraft(), fuel, [stowed_at(10, container_of(400))]) == :in_range(20.1)
 }
 
 test "both limits are allowed" {

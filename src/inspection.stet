@@ -3,6 +3,7 @@ import ./aircraft { Aircraft }
 import ./balance { Balance, balance_of, is_balanced, is_true_balance }
 import ./cargo { LimitBreach, Stowed, breaks_limit, is_within_limits, limit_breaches }
 import ./geometry { share_room }
+import ./plan { Stage }
 import ./segregation {
   ClassPair, Conflict, Table, allows, are_listed, are_segregated, is_conflict_between,
   is_conflict_within, is_unlisted, may_share_container, speaks_for,
@@ -20,10 +21,11 @@ pub data Inspection { balance: Balance, breaches: List<Breach> }
 
 pub fn Inspection.passes(self) -> Bool { @balance is :in_range(_) and @breaches.is_empty() }
 
-pub fn inspect(aircraft: Aircraft, table: Table, aboard: [Stowed]) -> Inspection {
-  claim result.passes() == is_safe(aircraft, table, aboard)
-  claim is_inspection_of(aircraft, table, aboard, result)
+pub fn inspect(aircraft: Aircraft, table: Table, stage: Stage) -> Inspection {
+  claim result.passes() == is_safe(aircraft, table, stage)
+  claim is_inspection_of(aircraft, table, stage, result)
 
+  aboard = stage.aboard
   var breaches = List<Breach>()
   for at, stowed in aboard {
     invariant breaches.is_empty() == are_first_safe(table, aboard, at)
@@ -52,7 +54,7 @@ pub fn inspect(aircraft: Aircraft, table: Table, aboard: [Stowed]) -> Inspection
     }
   }
 
-  Inspection { balance: balance_of(aircraft, aboard), breaches }
+  Inspection { balance: balance_of(aircraft, stage.fuel, aboard), breaches }
 }
 
 fn own_breaches(table: Table, stowed: Stowed) -> List<Breach> {
@@ -98,8 +100,9 @@ spec fn are_first_safe(table: Table, aboard: [Stowed], count: Int) -> Bool {
   }
 }
 
-pub spec fn is_safe(aircraft: Aircraft, table: Table, aboard: [Stowed]) -> Bool {
-  is_balanced(aircraft, aboard) and are_first_safe(table, aboard, aboard.size)
+pub spec fn is_safe(aircraft: Aircraft, table: Table, stage: Stage) -> Bool {
+  is_balanced(aircraft, stage.fuel, stage.aboard)
+    and are_first_safe(table, stage.aboard, stage.aboard.size)
 }
 
 spec fn is_own_breach(table: Table, stowed: Stowed, breach: Breach) -> Bool {
@@ -198,10 +201,11 @@ spec fn names_breaches_of_first(
 pub spec fn is_inspection_of(
   aircraft: Aircraft,
   table: Table,
-  aboard: [Stowed],
+  stage: Stage,
   inspection: Inspection,
 ) -> Bool {
-  is_true_balance(aircraft, aboard, inspection.balance)
+  aboard = stage.aboard
+  is_true_balance(aircraft, stage.fuel, aboard, inspection.balance)
     and names_breaches_of_first(table, aboard, aboard.size, inspection.breaches)
     and every breach in inspection.breaches { is_breach(table, aboard, breach) }
 }

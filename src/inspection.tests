@@ -1,7 +1,8 @@
+import ./fuel { Fuel }
 import ./samples { container_of, sample_aircraft, sample_table, stowed_at }
 
 fn inspect_sample(aboard: [Stowed]) -> Inspection {
-  inspect(sample_aircraft(), sample_table(), aboard)
+  inspect(sample_aircraft(), sample_table(), Stage { move: none, fuel: Fuel.empty(), aboard })
 }
 
 test "a safe load passes" {

@@ -1,24 +1,31 @@
-// The order in which containers go on and off, and what's aboard after each step.
+// The order in which containers and fuel go on and off, and what's aboard after each step.
 import json { Json }
-import ./aircraft { Position }
+import ./aircraft { Position, Tank }
 import ./cargo { Container, Stowage, Stowed }
+import ./fuel { Fuel, FuelFault, FuelList, can_fill, fill, is_fuel_of, stops_filling }
 
-// `aboard` is what the aircraft arrives with at its first stop.
-pub data Plan is Json { aboard: List<Placement> = [], stops: List<Stop> }
+// `fuel_kg` and `aboard` are what the aircraft arrives with at its first stop.
+pub data Plan { fuel_kg: FuelList? = none, aboard: List<Placement> = [], stops: List<Stop> }
 pub data Stop { name: Text, steps: List<Step> }
-pub type Step = load(Placement) | unload(Removal)
+pub type Step = load(Placement) | unload(Removal) | fuel(Fueling)
 pub data Placement { container: Text, position: Text }
 pub data Removal { container: Text }
+pub data Fueling { fuel_kg: FuelList }
 
+pub Plan is Json { null_is_none = false }
 pub Step is Json { tag = :member("action") }
 
-// What the names in a plan stand for.
-pub data Catalog { containers: Map<Text, Container>, positions: Map<Text, Position> }
+// What the names in a plan stand for. `tanks` is none for an aircraft without `flight`.
+pub data Catalog {
+  containers: Map<Text, Container>,
+  positions: Map<Text, Position>,
+  tanks: Map<Text, Tank>? = none,
+}
 
 pub data Move { stop: Text, step: Step }
 
 // A stage's number is its place in the list of stages. Stage 0 is the start, which has no move.
-pub data Stage { move: Move?, aboard: List<Stowed> }
+pub data Stage { move: Move?, fuel: Fuel, aboard: List<Stowed> }
 
 // A step that can't be carried out leaves no stage to check.
 pub data ImpossibleStep { number: Int, move: Move?, obstacle: Obstacle }
@@ -28,23 +35,32 @@ pub type Obstacle =
   | unknown_position(Text)
   | already_aboard(Text)
   | not_aboard(Text)
+  | bad_fuel(FuelFault)
 
 pub fn Plan.stages(self, catalog: Catalog) -> List<Stage> {
   claim succeeds == can_be_carried_out(self, catalog)
   claim if succeeds { are_stages_of(self, catalog, result) }
   claim if fails ImpossibleStep(step) { is_first_impossible(self, catalog, step) }
 
+  start_fuel = fill(catalog.tanks, @fuel_kg) catch fault {
+    fail ImpossibleStep { number: 0, move: none, obstacle: :bad_fuel(fault) }
+  }
+
   start = starting_load(catalog, @aboard) catch obstacle {
     fail ImpossibleStep { number: 0, move: none, obstacle }
   }
 
   moves = @moves()
-  var stages: List<Stage> = [Stage { move: none, aboard: start }]
+  var stages: List<Stage> = [Stage { move: none, fuel: start_fuel, aboard: start }]
   for at, move in moves {
     // Each stage so far follows from the one before it, by that step's move.
     invariant every i in 0..at { leads_to(catalog, stages[i], moves[i], stages[i + 1]) }
     invariant are_possible(catalog, steps_through(self, at))
     invariant is_left_by(steps_through(self, at), stages[at].aboard)
+    invariant can_fuel_through(self, catalog, at)
+    invariant every i in 0..=at {
+      is_fuel_of(catalog.tanks, last_fuel(self, i), stages[i].fuel)
+    }
 
     // This step comes next among all of the plan's, so if it's impossible then the plan is.
     spec done = steps_through(self, at)
@@ -58,7 +74,11 @@ pub fn Plan.stages(self, catalog: Catalog) -> List<Stage> {
       fail ImpossibleStep { number: at + 1, move, obstacle }
     }
 
-    stages.push(Stage { move, aboard })
+    fuel = fuel_after(catalog, stages[at].fuel, move.step) catch fault {
+      fail ImpossibleStep { number: at + 1, move, obstacle: :bad_fuel(fault) }
+    }
+
+    stages.push(Stage { move, fuel, aboard })
   }
 
   stages
@@ -104,6 +124,14 @@ fn after(catalog: Catalog, aboard: [Stowed], step: Step) -> List<Stowed> {
       if not aboard.any(stowed => stowed.name == name) { fail Obstacle.not_aboard(name) }
       aboard.filter(stowed => stowed.name != name)
     }
+    :fuel(_) => copy aboard
+  }
+}
+
+fn fuel_after(catalog: Catalog, fuel: Fuel, step: Step) -> Fuel {
+  match step {
+    :fuel(fueling) => fill(catalog.tanks, fueling.fuel_kg)
+    :load(_) | :unload(_) => fuel
   }
 }
 
@@ -132,6 +160,7 @@ spec fn is_possible(catalog: Catalog, aboard: [Stowed], step: Step) -> Bool {
       and catalog.positions.has(placement.position)
       and every stowed in aboard { stowed.name != placement.container }
     :unload(removal) => any stowed in aboard { stowed.name == removal.container }
+    :fuel(_) => true
   }
 }
 
@@ -142,6 +171,7 @@ spec fn follows(catalog: Catalog, earlier: [Stowed], step: Step, later: [Stowed]
       and later[..earlier.size] == earlier
       and is_placed(catalog, placement, later[earlier.size])
     :unload(removal) => later == earlier.filter(stowed => stowed.name != removal.container)
+    :fuel(_) => later == earlier
   }
 }
 
@@ -158,6 +188,16 @@ pub spec fn are_stages_of(plan: Plan, catalog: Catalog, stages: [Stage]) -> Bool
     and stages[0].move is none
     and are_placed(catalog, plan.aboard, stages[0].aboard)
     and every i in 0..moves.size { leads_to(catalog, stages[i], moves[i], stages[i + 1]) }
+    and every i, stage in stages { is_fuel_of(catalog.tanks, last_fuel(plan, i), stage.fuel) }
+}
+
+// The last list that the plan has given once the step with this number is done.
+spec fn last_fuel(plan: Plan, number: Int) -> FuelList? {
+  if not 0 < number <= moves_of(plan).size { return plan.fuel_kg }
+  match moves_of(plan)[number - 1].step {
+    :fuel(fueling) => fueling.fuel_kg
+    :load(_) | :unload(_) => last_fuel(plan, number - 1)
+  }
 }
 
 // The rest says which plans can be carried out, from their steps alone and with no list of what's
@@ -196,6 +236,7 @@ spec fn can_follow(catalog: Catalog, done: [Step], step: Step) -> Bool {
       and catalog.positions.has(placement.position)
       and not is_aboard(done, placement.container)
     :unload(removal) => is_aboard(done, removal.container)
+    :fuel(_) => true
   }
 }
 
@@ -203,8 +244,13 @@ spec fn are_possible(catalog: Catalog, steps: [Step]) -> Bool {
   every i in 0..steps.size { can_follow(catalog, steps[..i], steps[i]) }
 }
 
+spec fn can_fuel_through(plan: Plan, catalog: Catalog, number: Int) -> Bool {
+  every i in 0..=number { can_fill(catalog.tanks, last_fuel(plan, i)) }
+}
+
 pub spec fn can_be_carried_out(plan: Plan, catalog: Catalog) -> Bool {
-  are_possible(catalog, steps_through(plan, moves_of(plan).size))
+  last = moves_of(plan).size
+  are_possible(catalog, steps_through(plan, last)) and can_fuel_through(plan, catalog, last)
 }
 
 // What the obstacle says about the step is true.
@@ -218,6 +264,7 @@ spec fn stands_in_way(catalog: Catalog, done: [Step], step: Step, obstacle: Obst
       step is :load(placement) and placement.container == name and is_aboard(done, name)
     :not_aboard(name) =>
       step is :unload(removal) and removal.container == name and not is_aboard(done, name)
+    :bad_fuel(_) => false
   }
 }
 
@@ -233,9 +280,23 @@ spec fn stops_start(catalog: Catalog, placements: [Placement], obstacle: Obstacl
 
 pub spec fn is_first_impossible(plan: Plan, catalog: Catalog, named: ImpossibleStep) -> Bool {
   moves = moves_of(plan)
-  move =
-    named.move else return named.number == 0 and stops_start(catalog, plan.aboard, named.obstacle)
-  1 <= named.number <= moves.size
-    and move == moves[named.number - 1]
-    and is_first_obstacle(catalog, steps_through(plan, named.number - 1), move.step, named.obstacle)
+  number = named.number
+  move = named.move else {
+    return number == 0
+      and if named.obstacle is :bad_fuel(fault) {
+        stops_filling(catalog.tanks, plan.fuel_kg, fault)
+      } else {
+        stops_start(catalog, plan.aboard, named.obstacle)
+      }
+  }
+
+  1 <= number <= moves.size
+    and move == moves[number - 1]
+    and are_possible(catalog, steps_through(plan, number - 1))
+    and can_fuel_through(plan, catalog, number - 1)
+    and if named.obstacle is :bad_fuel(fault) {
+      stops_filling(catalog.tanks, last_fuel(plan, number), fault)
+    } else {
+      stands_in_way(catalog, steps_through(plan, number - 1), move.step, named.obstacle)
+    }
 }

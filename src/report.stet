@@ -4,10 +4,11 @@ import unicode
 import ./aircraft { Range }
 import ./balance { Balance }
 import ./cargo { LimitBreach, Stowed }
+import ./fuel { FuelFault, TankFault, total_grams }
 import ./inspection { Breach, Inspection }
 import ./plan { ImpossibleStep, Move, Stage, Step }
 import ./segregation { Conflict }
-import ./units { Kilograms, Meters }
+import ./units { Grams, Kilograms, Meters }
 import ./verdict { Inputs, Verdict }
 
 // One line of the report, apart from its step.
@@ -46,9 +47,27 @@ pub fn explain(impossible: ImpossibleStep) -> Text {
     :unknown_position(name) => "position {name} isn't in the aircraft file"
     :already_aboard(name) => "container {name} is already aboard"
     :not_aboard(name) => "container {name} isn't aboard"
+    :bad_fuel(fault) => "fuel_kg {fuel_fault(fault)}"
   }
 
   "{step_label(impossible.number, impossible.move)}: {reason}"
+}
+
+// What's wrong with a list of fuel, to follow the name of its field.
+fn fuel_fault(fault: FuelFault) -> Text {
+  match fault {
+    :no_flight => "is given, but the aircraft has no `flight`"
+    :missing => "is needed, since the aircraft has `flight`"
+    :wrong_tanks(faults) => faults.map(tank_fault).join(" and ")
+  }
+}
+
+fn tank_fault(fault: TankFault) -> Text {
+  match fault {
+    :unknown(name) => "names unknown tank {name}"
+    :omitted(name) => "omits tank {name}"
+    :overfilled(name, capacity) => "fills tank {name} past its {kilograms(capacity)}"
+  }
 }
 
 // Names come from the files, and one with a line break or an escape could forge a verdict.
@@ -119,6 +138,7 @@ fn action(step: Step) -> Text {
   match step {
     :load(placement) => "load {placement.container} at {placement.position}"
     :unload(removal) => "unload {removal.container}"
+    :fuel(fueling) => "fuel to {total_kilograms(total_grams(fueling.fuel_kg))}"
   }
 }
 
@@ -218,6 +238,10 @@ fn conflict_failure(containers: [Stowed], conflict: Conflict) -> Failure {
 fn meters(length: Meters) -> Text { "{length} m".without_trailing_zeros() }
 
 fn kilograms(weight: Kilograms) -> Text { "{weight} kg".without_trailing_zeros() }
+
+fn total_kilograms(grams: Grams) -> Text {
+  "{grams / 1000}.{Int(grams % 1000).zero_pad(3)} kg".without_trailing_zeros()
+}
 
 fn dimensions(sides: [Meters]) -> Text {
   sides.map(side => side.text().without_trailing_zeros()).join(" x ") + " m"

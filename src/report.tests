@@ -1,5 +1,6 @@
 import ./cargo { Container, Dimensions }
-import ./samples { container_of, load, sample_inputs, unload }
+import ./samples { container_of, flight_inputs, fuel_of, fuel_to, load, sample_inputs, unload }
+import ./units { FuelWeight }
 import ./verdict { judge }
 
 fn report_on(inputs: Inputs) -> Text { write(inputs, judge(inputs)) }
@@ -89,4 +90,31 @@ test "a name can't forge a line of the report" {
     sample_inputs([(name, container_of(none)), (name + "!", container_of(1))], [load(name, "P20")])
   )
   expect not report.contains("\nPASS")
+}
+
+fn refusal_of(inputs: Inputs) -> Text {
+  _ = judge(inputs) catch e { return explain(e) }
+  panic("the plan got a verdict")
+}
+
+test "fuel that's refused is named by its step and its field, with every tank at fault" {
+  list = Map.of_pairs<Text, FuelWeight>([("WING", 2000.05), ("TALE", 1)])
+  faults = "names unknown tank TALE and fills tank WING past its 2000 kg and omits tank TAIL"
+  var inputs = flight_inputs([], [fuel_to(fuel_of(1, 1)), fuel_to(list), unload("A")])
+  expect refusal_of(inputs) == "step 2 (FRA, fuel to 2001.05 kg): fuel_kg {faults}"
+
+  inputs.plan.fuel_kg = list
+  expect refusal_of(inputs) == "step 0 (start): fuel_kg {faults}"
+
+  inputs.plan.fuel_kg = none
+  expect refusal_of(inputs) == "step 0 (start): fuel_kg is needed, since the aircraft has `flight`"
+}
+
+test "an aircraft without `flight` takes no fuel" {
+  reason = "fuel_kg is given, but the aircraft has no `flight`"
+  var inputs = sample_inputs([], [fuel_to(Map())])
+  expect refusal_of(inputs) == "step 1 (FRA, fuel to 0 kg): {reason}"
+
+  inputs.plan.fuel_kg = fuel_of(0, 0)
+  expect refusal_of(inputs) == "step 0 (start): {reason}"
 }

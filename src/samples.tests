@@ -1,10 +1,10 @@
 // Sample values that several modules' tests share.
 import json
-import ./aircraft { Aircraft, Envelope, Point, Position, Range, Tank }
+import ./aircraft { Aircraft, Envelope, Flight, Point, Position, Range, Tank }
 import ./cargo { Classes, Container, Dimensions, Stowage, Stowed }
 import ./fuel { FuelList }
 import ./geometry { Space, Span }
-import ./plan { Placement, Plan, Removal, Step, Stop }
+import ./plan { Fueling, Placement, Plan, Removal, Step, Stop }
 import ./segregation { Table }
 import ./units { Coordinate, FuelWeight, Weight }
 import ./verdict { Inputs }
@@ -66,6 +66,16 @@ pub fn sample_envelope() -> Envelope {
   ]
 }
 
+pub fn sample_flight() -> Flight {
+  Flight {
+    tanks: sample_tanks(),
+    max_zero_fuel_kg: 11_000,
+    max_takeoff_kg: 13_500,
+    max_landing_kg: 12_000,
+    envelope: sample_envelope(),
+  }
+}
+
 // The rows disagree on 3 with 5.1, and there's no entry for 8 with 9.
 pub fn sample_table() -> Table {
   text = `
@@ -83,6 +93,8 @@ pub fn load(container: Text, position: Text) -> Step { :load(Placement { contain
 
 pub fn unload(container: Text) -> Step { :unload(Removal { container }) }
 
+pub fn fuel_to(fuel_kg: FuelList) -> Step { :fuel(Fueling { fuel_kg }) }
+
 // A plan with one stop, FRA, for the sample aircraft and table.
 pub fn sample_inputs(containers: [(Text, Container)], steps: [Step]) -> Inputs {
   Inputs {
@@ -91,4 +103,12 @@ pub fn sample_inputs(containers: [(Text, Container)], steps: [Step]) -> Inputs {
     containers: Map.of_pairs(containers),
     plan: Plan { stops: [Stop { name: "FRA", steps }] },
   }
+}
+
+// The same, for an aircraft with `flight` that starts with empty tanks.
+pub fn flight_inputs(containers: [(Text, Container)], steps: [Step]) -> Inputs {
+  var inputs = sample_inputs(containers, steps)
+  inputs.aircraft.flight = sample_flight()
+  inputs.plan.fuel_kg = fuel_of(0, 0)
+  inputs
 }

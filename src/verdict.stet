@@ -18,8 +18,13 @@ pub fn Verdict.passes(self) -> Bool { @inspections.all(inspection => inspection.
 fn Inputs.catalog(self) -> Catalog {
   claim identical(result.containers, @containers)
     and identical(result.positions, @aircraft.positions)
+    and identical(result.tanks, @aircraft.flight?.tanks)
 
-  Catalog { containers: @containers, positions: @aircraft.positions }
+  Catalog {
+    containers: @containers,
+    positions: @aircraft.positions,
+    tanks: @aircraft.flight?.tanks,
+  }
 }
 
 pub fn judge(inputs: Inputs) -> Verdict {
@@ -30,18 +35,18 @@ pub fn judge(inputs: Inputs) -> Verdict {
   claim if succeeds { are_stages_of(inputs.plan, inputs.catalog(), result.stages) }
   claim if succeeds {
     every number, stage in result.stages {
-      result.inspections[number].passes() == is_safe(inputs.aircraft, inputs.table, stage.aboard)
+      result.inspections[number].passes() == is_safe(inputs.aircraft, inputs.table, stage)
     }
   }
 
   claim if succeeds {
     result.passes()
-      == every stage in result.stages { is_safe(inputs.aircraft, inputs.table, stage.aboard) }
+      == every stage in result.stages { is_safe(inputs.aircraft, inputs.table, stage) }
   }
 
   claim if succeeds {
     every number, stage in result.stages {
-      is_inspection_of(inputs.aircraft, inputs.table, stage.aboard, result.inspections[number])
+      is_inspection_of(inputs.aircraft, inputs.table, stage, result.inspections[number])
     }
   }
 
@@ -56,6 +61,6 @@ pub fn judge(inputs: Inputs) -> Verdict {
   }
 
   stages = inputs.plan.stages(inputs.catalog())
-  inspections = stages.map(stage => inspect(inputs.aircraft, inputs.table, stage.aboard))
+  inspections = stages.map(stage => inspect(inputs.aircraft, inputs.table, stage))
   Verdict { stages, inspections }
 }
