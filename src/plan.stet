@@ -2,17 +2,19 @@
 import json { Json }
 import ./aircraft { Position, Tank }
 import ./cargo { Container, Stowage, Stowed }
-import ./fuel { Fuel, FuelFault, FuelList, can_fill, fill, is_fuel_of, stops_filling }
+import ./fuel { Fuel, FuelFault, FuelList, can_fill, fill, is_fuel_of, listed_grams, stops_filling }
+import ./units { Grams }
 
 // `fuel_kg` and `aboard` are what the aircraft arrives with at its first stop.
 pub data Plan { fuel_kg: FuelList? = none, aboard: List<Placement> = [], stops: List<Stop> }
-pub data Stop { name: Text, steps: List<Step> }
+pub data Stop { name: Text, landing_fuel_kg: FuelList? = none, steps: List<Step> }
 pub type Step = load(Placement) | unload(Removal) | fuel(Fueling)
 pub data Placement { container: Text, position: Text }
 pub data Removal { container: Text }
 pub data Fueling { fuel_kg: FuelList }
 
 pub Plan is Json { null_is_none = false }
+pub Stop is Json { null_is_none = false }
 pub Step is Json { tag = :member("action") }
 
 // What the names in a plan stand for. `tanks` is none for an aircraft without `flight`.
@@ -22,7 +24,9 @@ pub data Catalog {
   tanks: Map<Text, Tank>? = none,
 }
 
-pub data Move { stop: Text, step: Step }
+// A plan can't write a takeoff or a landing, so it can't leave one out. They're numbered as steps.
+pub type Action = step(Step) | takeoff | landing(FuelList?)
+pub data Move { stop: Text, action: Action }
 
 // A stage's number is its place in the list of stages. Stage 0 is the start, which has no move.
 pub data Stage { move: Move?, fuel: Fuel, aboard: List<Stowed> }
@@ -36,11 +40,22 @@ pub type Obstacle =
   | already_aboard(Text)
   | not_aboard(Text)
   | bad_fuel(FuelFault)
+  | gained_fuel(takeoff: Grams, landing: Grams)
+
+// The stop at this index gives landing fuel, but no landing is checked there.
+pub data StrayLandingFuel { stop: Int }
 
 pub fn Plan.stages(self, catalog: Catalog) -> List<Stage> {
   claim succeeds == can_be_carried_out(self, catalog)
   claim if succeeds { are_stages_of(self, catalog, result) }
   claim if fails ImpossibleStep(step) { is_first_impossible(self, catalog, step) }
+  claim if fails StrayLandingFuel(stray) { has_stray_fuel(self, catalog, stray.stop) }
+
+  for at, stop in @stops {
+    if stop.landing_fuel_kg is not none and not catalog.lands_at(at) {
+      fail StrayLandingFuel { stop: at }
+    }
+  }
 
   start_fuel = fill(catalog.tanks, @fuel_kg) catch fault {
     fail ImpossibleStep { number: 0, move: none, obstacle: :bad_fuel(fault) }
@@ -50,32 +65,33 @@ pub fn Plan.stages(self, catalog: Catalog) -> List<Stage> {
     fail ImpossibleStep { number: 0, move: none, obstacle }
   }
 
-  moves = @moves()
+  moves = @moves(catalog)
   var stages: List<Stage> = [Stage { move: none, fuel: start_fuel, aboard: start }]
   for at, move in moves {
     // Each stage so far follows from the one before it, by that step's move.
     invariant every i in 0..at { leads_to(catalog, stages[i], moves[i], stages[i + 1]) }
-    invariant are_possible(catalog, steps_through(self, at))
-    invariant is_left_by(steps_through(self, at), stages[at].aboard)
+    invariant are_possible(catalog, steps_through(self, catalog, at))
+    invariant is_left_by(steps_through(self, catalog, at), stages[at].aboard)
     invariant can_fuel_through(self, catalog, at)
     invariant every i in 0..=at {
-      is_fuel_of(catalog.tanks, last_fuel(self, i), stages[i].fuel)
+      is_fuel_of(catalog.tanks, last_fuel(self, catalog, i), stages[i].fuel)
     }
 
     // This step comes next among all of the plan's, so if it's impossible then the plan is.
-    spec done = steps_through(self, at)
-    spec steps = steps_through(self, moves.size)
-    prove steps[..done.size] == done and steps[done.size] == move.step
-    prove steps_through(self, at + 1) == done + [move.step]
-    prove is_possible(catalog, stages[at].aboard, move.step) == can_follow(catalog, done, move.step)
+    spec done = steps_through(self, catalog, at)
+    spec steps = steps_through(self, catalog, moves.size)
+    prove steps[..done.size] == done and steps[done.size] == move.action
+    prove steps_through(self, catalog, at + 1) == done + [move.action]
+    prove is_possible(catalog, stages[at].aboard, move.action)
+      == can_follow(catalog, done, move.action)
 
-    aboard = after(catalog, stages[at].aboard, move.step) catch obstacle {
-      prove stands_in_way(catalog, done, move.step, obstacle)
+    aboard = after(catalog, stages[at].aboard, move.action) catch obstacle {
+      prove stands_in_way(catalog, done, move.action, obstacle)
       fail ImpossibleStep { number: at + 1, move, obstacle }
     }
 
-    fuel = fuel_after(catalog, stages[at].fuel, move.step) catch fault {
-      fail ImpossibleStep { number: at + 1, move, obstacle: :bad_fuel(fault) }
+    fuel = fuel_after(catalog, stages[at].fuel, move.action) catch obstacle {
+      fail ImpossibleStep { number: at + 1, move, obstacle }
     }
 
     stages.push(Stage { move, fuel, aboard })
@@ -84,10 +100,24 @@ pub fn Plan.stages(self, catalog: Catalog) -> List<Stage> {
   stages
 }
 
-fn Plan.moves(self) -> List<Move> {
-  claim result == moves_of(self)
+fn Catalog.lands_at(self, stop: Int) -> Bool { @tanks is not none and stop > 0 }
 
-  @stops.flat_map(stop => stop.steps.map(step => Move { stop: stop.name, step }))
+fn Plan.moves(self, catalog: Catalog) -> List<Move> {
+  claim result == moves_of(self, catalog)
+
+  var moves = List<Move>()
+  for at, stop in @stops {
+    invariant moves == moves_at(@stops[..at], catalog.tanks is not none)
+
+    if catalog.lands_at(at) {
+      moves.push(Move { stop: @stops[at - 1].name, action: :takeoff })
+      moves.push(Move { stop: stop.name, action: :landing(stop.landing_fuel_kg) })
+    }
+
+    moves.append(stop.steps.map(step => Move { stop: stop.name, action: :step(step) }))
+  }
+
+  moves
 }
 
 fn starting_load(catalog: Catalog, placements: [Placement]) -> List<Stowed> {
@@ -101,44 +131,71 @@ fn starting_load(catalog: Catalog, placements: [Placement]) -> List<Stowed> {
     invariant are_possible(catalog, loads_for(placements[..at]))
     invariant is_left_by(loads_for(placements[..at]), aboard)
 
-    aboard = after(catalog, aboard, :load(placement))
+    aboard = after(catalog, aboard, :step(:load(placement)))
   }
 
   aboard
 }
 
 // Loading into a position that's taken is carried out, so that inspection reports the overlap.
-fn after(catalog: Catalog, aboard: [Stowed], step: Step) -> List<Stowed> {
-  claim succeeds == is_possible(catalog, aboard, step)
-  claim if succeeds { follows(catalog, aboard, step, result) }
+fn after(catalog: Catalog, aboard: [Stowed], action: Action) -> List<Stowed> {
+  claim succeeds == is_possible(catalog, aboard, action)
+  claim if succeeds { follows(catalog, aboard, action, result) }
 
-  match step {
-    :load(Placement { container: name, position: position_name }) => {
+  match action {
+    :step(:load(Placement { container: name, position: position_name })) => {
       container = catalog.containers.get(name) else fail Obstacle.unknown_container(name)
       position =
         catalog.positions.get(position_name) else fail Obstacle.unknown_position(position_name)
       if aboard.any(stowed => stowed.name == name) { fail Obstacle.already_aboard(name) }
       aboard + [Frozen.of(Stowage { name, container, position_name, position })]
     }
-    :unload(Removal { container: name }) => {
+    :step(:unload(Removal { container: name })) => {
       if not aboard.any(stowed => stowed.name == name) { fail Obstacle.not_aboard(name) }
       aboard.filter(stowed => stowed.name != name)
     }
-    :fuel(_) => copy aboard
+    :step(:fuel(_)) | :takeoff | :landing(_) => copy aboard
   }
 }
 
-fn fuel_after(catalog: Catalog, fuel: Fuel, step: Step) -> Fuel {
-  match step {
-    :fuel(fueling) => fill(catalog.tanks, fueling.fuel_kg)
-    :load(_) | :unload(_) => fuel
+fn fuel_after(catalog: Catalog, fuel: Fuel, action: Action) -> Fuel {
+  list: FuelList? = match action {
+    :step(:fuel(fueling)) => fueling.fuel_kg
+    :landing(given) => given
+    :step(:load(_)) | :step(:unload(_)) | :takeoff => return fuel
   }
+
+  // Fuel may move between tanks in flight, so only the total has to fall.
+  later = fill(catalog.tanks, list) catch fault { fail Obstacle.bad_fuel(fault) }
+  if action is :landing(_) and later.grams > fuel.grams {
+    fail Obstacle.gained_fuel(fuel.grams, later.grams)
+  }
+
+  later
 }
 
 // What follows is for claims.
 
-spec fn moves_of(plan: Plan) -> [Move] {
-  plan.stops.flat_map(stop => stop.steps.map(step => Move { stop: stop.name, step }))
+// Each stop's steps, and if the aircraft has `flight`, a takeoff and a landing between two stops.
+spec fn moves_at(stops: [Stop], flies: Bool) -> [Move] {
+  stop = stops.last() else return []
+  earlier = stops[..stops.size - 1]
+  leg: [Move] = if flies and earlier.last() is some(left) {
+    [
+      Move { stop: left.name, action: :takeoff },
+      Move { stop: stop.name, action: :landing(stop.landing_fuel_kg) },
+    ]
+  } else {
+    []
+  }
+
+  moves_at(earlier, flies)
+    + leg
+    + stop.steps.map(step => Move { stop: stop.name, action: :step(step) })
+}
+
+spec fn moves_of(plan: Plan, catalog: Catalog) -> [Move] {
+  moves_at(plan.stops, catalog.tanks is not none)
 }
 
 // It's the named container in the named position, as their files describe them.
@@ -154,149 +211,188 @@ spec fn are_placed(catalog: Catalog, placements: [Placement], aboard: [Stowed]) 
     and every i in 0..aboard.size { is_placed(catalog, placements[i], aboard[i]) }
 }
 
-spec fn is_possible(catalog: Catalog, aboard: [Stowed], step: Step) -> Bool {
-  match step {
-    :load(placement) => catalog.containers.has(placement.container)
+spec fn is_possible(catalog: Catalog, aboard: [Stowed], action: Action) -> Bool {
+  match action {
+    :step(:load(placement)) => catalog.containers.has(placement.container)
       and catalog.positions.has(placement.position)
       and every stowed in aboard { stowed.name != placement.container }
-    :unload(removal) => any stowed in aboard { stowed.name == removal.container }
-    :fuel(_) => true
+    :step(:unload(removal)) => any stowed in aboard { stowed.name == removal.container }
+    :step(:fuel(_)) | :takeoff | :landing(_) => true
   }
 }
 
 // The step's container has come or gone, and all the others are where they were.
-spec fn follows(catalog: Catalog, earlier: [Stowed], step: Step, later: [Stowed]) -> Bool {
-  match step {
-    :load(placement) => later.size == earlier.size + 1
+spec fn follows(catalog: Catalog, earlier: [Stowed], action: Action, later: [Stowed]) -> Bool {
+  match action {
+    :step(:load(placement)) => later.size == earlier.size + 1
       and later[..earlier.size] == earlier
       and is_placed(catalog, placement, later[earlier.size])
-    :unload(removal) => later == earlier.filter(stowed => stowed.name != removal.container)
-    :fuel(_) => later == earlier
+    :step(:unload(removal)) => later == earlier.filter(stowed => stowed.name != removal.container)
+    :step(:fuel(_)) | :takeoff | :landing(_) => later == earlier
   }
 }
 
 spec fn leads_to(catalog: Catalog, earlier: Stage, move: Move, later: Stage) -> Bool {
   later.move == move
-    and is_possible(catalog, earlier.aboard, move.step)
-    and follows(catalog, earlier.aboard, move.step, later.aboard)
+    and is_possible(catalog, earlier.aboard, move.action)
+    and follows(catalog, earlier.aboard, move.action, later.aboard)
 }
 
 // There's a stage for the start and one for every step, in order.
 pub spec fn are_stages_of(plan: Plan, catalog: Catalog, stages: [Stage]) -> Bool {
-  moves = moves_of(plan)
+  moves = moves_of(plan, catalog)
   stages.size == moves.size + 1
     and stages[0].move is none
     and are_placed(catalog, plan.aboard, stages[0].aboard)
     and every i in 0..moves.size { leads_to(catalog, stages[i], moves[i], stages[i + 1]) }
-    and every i, stage in stages { is_fuel_of(catalog.tanks, last_fuel(plan, i), stage.fuel) }
+    and every i, stage in stages {
+      is_fuel_of(catalog.tanks, last_fuel(plan, catalog, i), stage.fuel)
+    }
 }
 
 // The last list that the plan has given once the step with this number is done.
-spec fn last_fuel(plan: Plan, number: Int) -> FuelList? {
-  if not 0 < number <= moves_of(plan).size { return plan.fuel_kg }
-  match moves_of(plan)[number - 1].step {
-    :fuel(fueling) => fueling.fuel_kg
-    :load(_) | :unload(_) => last_fuel(plan, number - 1)
+spec fn last_fuel(plan: Plan, catalog: Catalog, number: Int) -> FuelList? {
+  if not 0 < number <= moves_of(plan, catalog).size { return plan.fuel_kg }
+  match moves_of(plan, catalog)[number - 1].action {
+    :step(:fuel(fueling)) => fueling.fuel_kg
+    :landing(list) => list
+    :step(:load(_)) | :step(:unload(_)) | :takeoff => last_fuel(plan, catalog, number - 1)
   }
 }
 
 // The rest says which plans can be carried out, from their steps alone and with no list of what's
 // aboard. The start counts as loading each of its containers in turn.
 
-spec fn loads_for(placements: [Placement]) -> [Step] {
-  placements.map(placement => Step.load(placement))
+spec fn loads_for(placements: [Placement]) -> [Action] {
+  placements.map(placement => Action.step(:load(placement)))
 }
 
 // All that has been done once the step with this number has.
-spec fn steps_through(plan: Plan, number: Int) -> [Step] {
-  require 0 <= number <= moves_of(plan).size
+spec fn steps_through(plan: Plan, catalog: Catalog, number: Int) -> [Action] {
+  require 0 <= number <= moves_of(plan, catalog).size
 
-  loads_for(plan.aboard) + moves_of(plan)[..number].map(move => move.step)
+  loads_for(plan.aboard) + moves_of(plan, catalog)[..number].map(move => move.action)
 }
 
 // The last step to name the container loaded it.
-spec fn is_aboard(done: [Step], name: Text) -> Bool {
-  step = done.last() else return false
-  match step {
-    :load(placement) if placement.container == name => true
-    :unload(removal) if removal.container == name => false
+spec fn is_aboard(done: [Action], name: Text) -> Bool {
+  action = done.last() else return false
+  match action {
+    :step(:load(placement)) if placement.container == name => true
+    :step(:unload(removal)) if removal.container == name => false
     else => is_aboard(done[..done.size - 1], name)
   }
 }
 
-spec fn is_left_by(done: [Step], aboard: [Stowed]) -> Bool {
+spec fn is_left_by(done: [Action], aboard: [Stowed]) -> Bool {
   every name: Text {
     is_aboard(done, name) == any stowed in aboard { stowed.name == name }
   }
 }
 
-spec fn can_follow(catalog: Catalog, done: [Step], step: Step) -> Bool {
-  match step {
-    :load(placement) => catalog.containers.has(placement.container)
+spec fn can_follow(catalog: Catalog, done: [Action], action: Action) -> Bool {
+  match action {
+    :step(:load(placement)) => catalog.containers.has(placement.container)
       and catalog.positions.has(placement.position)
       and not is_aboard(done, placement.container)
-    :unload(removal) => is_aboard(done, removal.container)
-    :fuel(_) => true
+    :step(:unload(removal)) => is_aboard(done, removal.container)
+    :step(:fuel(_)) | :takeoff | :landing(_) => true
   }
 }
 
-spec fn are_possible(catalog: Catalog, steps: [Step]) -> Bool {
+spec fn are_possible(catalog: Catalog, steps: [Action]) -> Bool {
   every i in 0..steps.size { can_follow(catalog, steps[..i], steps[i]) }
 }
 
+// The fuel that the plan has given by then, in grams. An aircraft without `flight` has none.
+spec fn last_grams(plan: Plan, catalog: Catalog, number: Int) -> Int {
+  if last_fuel(plan, catalog, number) is some(list) { listed_grams(list) } else { 0 }
+}
+
+spec fn gains_fuel(plan: Plan, catalog: Catalog, number: Int) -> Bool {
+  0 < number <= moves_of(plan, catalog).size
+    and moves_of(plan, catalog)[number - 1].action is :landing(_)
+    and last_grams(plan, catalog, number) > last_grams(plan, catalog, number - 1)
+}
+
 spec fn can_fuel_through(plan: Plan, catalog: Catalog, number: Int) -> Bool {
-  every i in 0..=number { can_fill(catalog.tanks, last_fuel(plan, i)) }
-}
-
-pub spec fn can_be_carried_out(plan: Plan, catalog: Catalog) -> Bool {
-  last = moves_of(plan).size
-  are_possible(catalog, steps_through(plan, last)) and can_fuel_through(plan, catalog, last)
-}
-
-// What the obstacle says about the step is true.
-spec fn stands_in_way(catalog: Catalog, done: [Step], step: Step, obstacle: Obstacle) -> Bool {
-  match obstacle {
-    :unknown_container(name) =>
-      step is :load(placement) and placement.container == name and not catalog.containers.has(name)
-    :unknown_position(name) =>
-      step is :load(placement) and placement.position == name and not catalog.positions.has(name)
-    :already_aboard(name) =>
-      step is :load(placement) and placement.container == name and is_aboard(done, name)
-    :not_aboard(name) =>
-      step is :unload(removal) and removal.container == name and not is_aboard(done, name)
-    :bad_fuel(_) => false
+  every i in 0..=number {
+    can_fill(catalog.tanks, last_fuel(plan, catalog, i)) and not gains_fuel(plan, catalog, i)
   }
 }
 
-spec fn is_first_obstacle(catalog: Catalog, done: [Step], step: Step, obstacle: Obstacle) -> Bool {
-  are_possible(catalog, done) and stands_in_way(catalog, done, step, obstacle)
+pub spec fn has_stray_fuel(plan: Plan, catalog: Catalog, stop: Int) -> Bool {
+  0 <= stop < plan.stops.size
+    and plan.stops[stop].landing_fuel_kg is not none
+    and (stop == 0 or catalog.tanks is none)
+}
+
+pub spec fn can_be_carried_out(plan: Plan, catalog: Catalog) -> Bool {
+  last = moves_of(plan, catalog).size
+  are_possible(catalog, steps_through(plan, catalog, last))
+    and can_fuel_through(plan, catalog, last)
+    and every stop in 0..plan.stops.size { not has_stray_fuel(plan, catalog, stop) }
+}
+
+// What the obstacle says about the step is true.
+spec fn stands_in_way(
+  catalog: Catalog,
+  done: [Action],
+  action: Action,
+  obstacle: Obstacle,
+) -> Bool {
+  match obstacle {
+    :unknown_container(name) => action is :step(:load(placement))
+      and placement.container == name
+      and not catalog.containers.has(name)
+    :unknown_position(name) => action is :step(:load(placement))
+      and placement.position == name
+      and not catalog.positions.has(name)
+    :already_aboard(name) =>
+      action is :step(:load(placement)) and placement.container == name and is_aboard(done, name)
+    :not_aboard(name) =>
+      action is :step(:unload(removal)) and removal.container == name and not is_aboard(done, name)
+    :bad_fuel(_) | :gained_fuel(_, _) => false
+  }
+}
+
+spec fn is_first_obstacle(
+  catalog: Catalog,
+  done: [Action],
+  action: Action,
+  obstacle: Obstacle,
+) -> Bool {
+  are_possible(catalog, done) and stands_in_way(catalog, done, action, obstacle)
 }
 
 spec fn stops_start(catalog: Catalog, placements: [Placement], obstacle: Obstacle) -> Bool {
   any at, placement in placements {
-    is_first_obstacle(catalog, loads_for(placements[..at]), :load(placement), obstacle)
+    is_first_obstacle(catalog, loads_for(placements[..at]), :step(:load(placement)), obstacle)
+  }
+}
+
+// What the obstacle says about the fuel at the step with this number is true.
+spec fn stops_fueling(plan: Plan, catalog: Catalog, number: Int, obstacle: Obstacle) -> Bool {
+  match obstacle {
+    :bad_fuel(fault) => stops_filling(catalog.tanks, last_fuel(plan, catalog, number), fault)
+    :gained_fuel(takeoff, landing) => gains_fuel(plan, catalog, number)
+      and takeoff == last_grams(plan, catalog, number - 1)
+      and landing == last_grams(plan, catalog, number)
+    :unknown_container(_) | :unknown_position(_) | :already_aboard(_) | :not_aboard(_) => false
   }
 }
 
 pub spec fn is_first_impossible(plan: Plan, catalog: Catalog, named: ImpossibleStep) -> Bool {
-  moves = moves_of(plan)
+  moves = moves_of(plan, catalog)
   number = named.number
-  move = named.move else {
-    return number == 0
-      and if named.obstacle is :bad_fuel(fault) {
-        stops_filling(catalog.tanks, plan.fuel_kg, fault)
-      } else {
-        stops_start(catalog, plan.aboard, named.obstacle)
-      }
-  }
+  is_about_fuel = stops_fueling(plan, catalog, number, named.obstacle)
+  move = named.move
+    else return number == 0 and (is_about_fuel or stops_start(catalog, plan.aboard, named.obstacle))
+  if not 1 <= number <= moves.size { return false }
 
-  1 <= number <= moves.size
-    and move == moves[number - 1]
-    and are_possible(catalog, steps_through(plan, number - 1))
+  done = steps_through(plan, catalog, number - 1)
+  move == moves[number - 1]
+    and are_possible(catalog, done)
     and can_fuel_through(plan, catalog, number - 1)
-    and if named.obstacle is :bad_fuel(fault) {
-      stops_filling(catalog.tanks, last_fuel(plan, number), fault)
-    } else {
-      stands_in_way(catalog, steps_through(plan, number - 1), move.step, named.obstacle)
-    }
+    and (is_about_fuel or stands_in_way(catalog, done, move.action, named.obstacle))
 }

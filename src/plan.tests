@@ -1,4 +1,4 @@
-import ./samples { container_of, load, sample_aircraft, unload }
+import ./samples { container_of, fuel_of, fuel_to, load, sample_aircraft, sample_tanks, unload }
 
 // Lists what's aboard at each stage, as in "A@P2 B@P4".
 fn loads_of(plan: Plan) -> List<Text> {
@@ -34,8 +34,9 @@ test "a step that can't be carried out is refused, with its number in the whole 
     Stop { name: "FRA", steps: [load("A", "P2")] },
     Stop { name: "DXB", steps: [step] },
   ]
-  _ = loads_of(Plan { stops }) catch e {
-    expect e == ImpossibleStep { number: 2, move: Move { stop: "DXB", step }, obstacle }
+  _ = loads_of(Plan { stops }) catch ImpossibleStep(e) {
+    expect e
+      == ImpossibleStep { number: 2, move: Move { stop: "DXB", action: :step(step) }, obstacle }
     return
   }
 
@@ -57,4 +58,22 @@ test "of several impossible steps, the first is named" {
     Stop { name: "DXB", steps: [unload("B")] },
   ]
   expect loads_of(Plan { stops }) fails ImpossibleStep { number: 3, obstacle: :not_aboard("A"), .. }
+}
+
+test "every leg is flown, even from a stop with no steps or to one of the same name" {
+  stops: List<Stop> = [
+    Stop { name: "FRA", steps: [] },
+    Stop { name: "FRA", landing_fuel_kg: fuel_of(0, 5), steps: [fuel_to(fuel_of(9, 0))] },
+    Stop { name: "LIS", landing_fuel_kg: fuel_of(1, 1), steps: [] },
+  ]
+  catalog = Catalog { containers: Map(), positions: Map(), tanks: sample_tanks() }
+  stages = Plan { fuel_kg: fuel_of(2, 3), stops }.stages(catalog)
+  expect stages.map(stage => stage.fuel.grams) == [5000, 5000, 5000, 9000, 9000, 2000]
+  expect stages.filter_map(stage => stage.move) == [
+    Move { stop: "FRA", action: :takeoff },
+    Move { stop: "FRA", action: :landing(fuel_of(0, 5)) },
+    Move { stop: "FRA", action: :step(fuel_to(fuel_of(9, 0))) },
+    Move { stop: "FRA", action: :takeoff },
+    Move { stop: "LIS", action: :landing(fuel_of(1, 1)) },
+  ]
 }

@@ -6,7 +6,7 @@ import ./balance { Balance }
 import ./cargo { LimitBreach, Stowed }
 import ./fuel { FuelFault, TankFault, total_grams }
 import ./inspection { Breach, Inspection }
-import ./plan { ImpossibleStep, Move, Stage, Step }
+import ./plan { Action, ImpossibleStep, Move, Stage, StrayLandingFuel }
 import ./segregation { Conflict }
 import ./units { Grams, Kilograms, Meters }
 import ./verdict { Inputs, Verdict }
@@ -42,15 +42,27 @@ pub fn write(inputs: Inputs, verdict: Verdict) -> Text {
 }
 
 pub fn explain(impossible: ImpossibleStep) -> Text {
+  field = if impossible.move?.action is some(:landing(_)) { "landing_fuel_kg" } else { "fuel_kg" }
   reason = match impossible.obstacle {
     :unknown_container(name) => "container {name} isn't in the containers file"
     :unknown_position(name) => "position {name} isn't in the aircraft file"
     :already_aboard(name) => "container {name} is already aboard"
     :not_aboard(name) => "container {name} isn't aboard"
-    :bad_fuel(fault) => "fuel_kg {fuel_fault(fault)}"
+    :bad_fuel(fault) => "{field} {fuel_fault(fault)}"
+    :gained_fuel(takeoff, landing) => "{field} totals {total_kilograms(landing)}, more than the takeoff's {total_kilograms(takeoff)}"
   }
 
   "{step_label(impossible.number, impossible.move)}: {reason}"
+}
+
+pub fn explain_stray(stray: StrayLandingFuel) -> Text {
+  reason: Text = if stray.stop == 0 {
+    "is given, but this is the first stop"
+  } else {
+    fuel_fault(:no_flight)
+  }
+
+  "stops[{stray.stop}].landing_fuel_kg {reason}"
 }
 
 // What's wrong with a list of fuel, to follow the name of its field.
@@ -84,7 +96,7 @@ fn stage_table(verdict: Verdict) -> Text {
     rows.push([
       "{number}",
       stage.move?.stop else "",
-      stage.move.map(move => action(move.step)) else "start",
+      stage.move.map(move => describe(move.action)) else "start",
       center(inspection.balance),
       if inspection.passes() { "ok" } else { "FAIL" },
     ])
@@ -131,14 +143,16 @@ fn never_aboard(inputs: Inputs, verdict: Verdict) -> List<Text> {
 
 fn step_label(number: Int, move: Move?) -> Text {
   made = move else return "step {number} (start)"
-  "step {number} ({made.stop}, {action(made.step)})"
+  "step {number} ({made.stop}, {describe(made.action)})"
 }
 
-fn action(step: Step) -> Text {
-  match step {
-    :load(placement) => "load {placement.container} at {placement.position}"
-    :unload(removal) => "unload {removal.container}"
-    :fuel(fueling) => "fuel to {total_kilograms(total_grams(fueling.fuel_kg))}"
+fn describe(action: Action) -> Text {
+  match action {
+    :step(:load(placement)) => "load {placement.container} at {placement.position}"
+    :step(:unload(removal)) => "unload {removal.container}"
+    :step(:fuel(fueling)) => "fuel to {total_kilograms(total_grams(fueling.fuel_kg))}"
+    :takeoff => "takeoff"
+    :landing(_) => "landing"
   }
 }
 

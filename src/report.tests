@@ -1,4 +1,5 @@
 import ./cargo { Container, Dimensions }
+import ./plan { Stop }
 import ./samples { container_of, flight_inputs, fuel_of, fuel_to, load, sample_inputs, unload }
 import ./units { FuelWeight }
 import ./verdict { judge }
@@ -93,7 +94,13 @@ test "a name can't forge a line of the report" {
 }
 
 fn refusal_of(inputs: Inputs) -> Text {
-  _ = judge(inputs) catch e { return explain(e) }
+  _ = judge(inputs) catch e {
+    return match e {
+      ImpossibleStep(impossible) => explain(impossible)
+      StrayLandingFuel(stray) => explain_stray(stray)
+    }
+  }
+
   panic("the plan got a verdict")
 }
 
@@ -117,4 +124,24 @@ test "an aircraft without `flight` takes no fuel" {
 
   inputs.plan.fuel_kg = fuel_of(0, 0)
   expect refusal_of(inputs) == "step 0 (start): {reason}"
+
+  inputs.plan.stops.push(Stop { name: "LIS", landing_fuel_kg: Map(), steps: [] })
+  expect refusal_of(inputs) == "stops[1].landing_{reason}"
+}
+
+test "a landing needs every tank's fuel, and no more in all than its takeoff had" {
+  (landing_fuel_kg, reason): (Map<Text, FuelWeight>?, Str) = each(
+    (none, "is needed, since the aircraft has `flight`"),
+    (Map.of_pairs([("WING", 0)]), "omits tank TAIL"),
+    (fuel_of(0, 30.001), "totals 30.001 kg, more than the takeoff's 30 kg"),
+  )
+  var inputs = flight_inputs([], [fuel_to(fuel_of(100, 100)), fuel_to(fuel_of(10, 20))])
+  inputs.plan.stops.push(Stop { name: "LIS", landing_fuel_kg, steps: [] })
+  expect refusal_of(inputs) == "step 4 (LIS, landing): landing_fuel_kg {reason}"
+}
+
+test "the first stop has no landing" {
+  var inputs = flight_inputs([], [])
+  inputs.plan.stops[0].landing_fuel_kg = fuel_of(0, 0)
+  expect refusal_of(inputs) == "stops[0].landing_fuel_kg is given, but this is the first stop"
 }

@@ -3,7 +3,8 @@ import ./aircraft { Aircraft }
 import ./cargo { Container }
 import ./inspection { Inspection, inspect, is_inspection_of, is_safe }
 import ./plan {
-  Catalog, ImpossibleStep, Plan, Stage, are_stages_of, can_be_carried_out, is_first_impossible,
+  Catalog, ImpossibleStep, Plan, Stage, StrayLandingFuel, are_stages_of, can_be_carried_out,
+  has_stray_fuel, is_first_impossible,
 }
 import ./segregation { Table }
 
@@ -28,9 +29,12 @@ fn Inputs.catalog(self) -> Catalog {
 }
 
 pub fn judge(inputs: Inputs) -> Verdict {
-  // Only an impossible step keeps a plan from getting a verdict.
+  // Only an impossible step or stray landing fuel keeps a plan from getting a verdict.
   claim succeeds == can_be_carried_out(inputs.plan, inputs.catalog())
   claim if fails ImpossibleStep(step) { is_first_impossible(inputs.plan, inputs.catalog(), step) }
+  claim if fails StrayLandingFuel(stray) {
+    has_stray_fuel(inputs.plan, inputs.catalog(), stray.stop)
+  }
 
   claim if succeeds { are_stages_of(inputs.plan, inputs.catalog(), result.stages) }
   claim if succeeds {
