@@ -70,7 +70,7 @@ pub fn Mass.center(self, rounding: Round) -> Meters {
 
 // What follows is for claims. Its weights are in grams, and its lengths in millimeters.
 
-spec fn are_all_weighed(aboard: [Stowed]) -> Bool {
+pub spec fn are_all_weighed(aboard: [Stowed]) -> Bool {
   every stowed in aboard { stowed.container.weight_kg is not none }
 }
 
@@ -79,11 +79,11 @@ spec fn container_grams(stowed: Stowed) -> Int {
   if stowed.container.weight_kg is some(weight) { weight.units } else { 0 }
 }
 
-spec fn total_weight(aircraft: Aircraft, fuel: Fuel, aboard: [Stowed]) -> Int {
+pub spec fn total_weight(aircraft: Aircraft, fuel: Fuel, aboard: [Stowed]) -> Int {
   aircraft.weight_kg.units + fuel.grams + aboard.sum(stowed => container_grams(stowed))
 }
 
-spec fn total_moment(aircraft: Aircraft, fuel: Fuel, aboard: [Stowed]) -> Int {
+pub spec fn total_moment(aircraft: Aircraft, fuel: Fuel, aboard: [Stowed]) -> Int {
   aircraft.weight_kg.units * aircraft.cg_m.units
     + fuel.moment
     + aboard.sum(stowed => container_grams(stowed) * stowed.position.arm_m.units)

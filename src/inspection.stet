@@ -1,7 +1,8 @@
-// Applies every rule to what's aboard at one stage.
+// Applies every rule to one stage.
 import ./aircraft { Aircraft }
 import ./balance { Balance, balance_of, is_balanced, is_true_balance }
 import ./cargo { LimitBreach, Stowed, breaks_limit, is_within_limits, limit_breaches }
+import ./flight { FlightBreach, are_flight_breaches_of, flight_breaches, is_fit_to_fly }
 import ./geometry { share_room }
 import ./plan { Stage }
 import ./segregation {
@@ -17,9 +18,11 @@ pub type Breach =
   | overlap(Stowed, Stowed)
   | conflict_between(Stowed, Stowed, Conflict)
 
-pub data Inspection { balance: Balance, breaches: List<Breach> }
+pub data Inspection { balance: Balance, breaches: List<Breach>, in_flight: List<FlightBreach> }
 
-pub fn Inspection.passes(self) -> Bool { @balance is :in_range(_) and @breaches.is_empty() }
+pub fn Inspection.passes(self) -> Bool {
+  @balance is :in_range(_) and @breaches.is_empty() and @in_flight.is_empty()
+}
 
 pub fn inspect(aircraft: Aircraft, table: Table, stage: Stage) -> Inspection {
   claim result.passes() == is_safe(aircraft, table, stage)
@@ -54,7 +57,11 @@ pub fn inspect(aircraft: Aircraft, table: Table, stage: Stage) -> Inspection {
     }
   }
 
-  Inspection { balance: balance_of(aircraft, stage.fuel, aboard), breaches }
+  Inspection {
+    balance: balance_of(aircraft, stage.fuel, aboard),
+    breaches,
+    in_flight: flight_breaches(aircraft, stage),
+  }
 }
 
 fn own_breaches(table: Table, stowed: Stowed) -> List<Breach> {
@@ -103,6 +110,7 @@ spec fn are_first_safe(table: Table, aboard: [Stowed], count: Int) -> Bool {
 pub spec fn is_safe(aircraft: Aircraft, table: Table, stage: Stage) -> Bool {
   is_balanced(aircraft, stage.fuel, stage.aboard)
     and are_first_safe(table, stage.aboard, stage.aboard.size)
+    and is_fit_to_fly(aircraft, stage)
 }
 
 spec fn is_own_breach(table: Table, stowed: Stowed, breach: Breach) -> Bool {
@@ -197,7 +205,7 @@ spec fn names_breaches_of_first(
   }
 }
 
-// All that it says is true, and it names each rule that a container or a pair of them breaks.
+// All that it says is true, and it names each rule that a container, a pair or a state breaks.
 pub spec fn is_inspection_of(
   aircraft: Aircraft,
   table: Table,
@@ -206,6 +214,7 @@ pub spec fn is_inspection_of(
 ) -> Bool {
   aboard = stage.aboard
   is_true_balance(aircraft, stage.fuel, aboard, inspection.balance)
+    and are_flight_breaches_of(aircraft, stage, inspection.in_flight)
     and names_breaches_of_first(table, aboard, aboard.size, inspection.breaches)
     and every breach in inspection.breaches { is_breach(table, aboard, breach) }
 }

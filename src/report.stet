@@ -4,6 +4,7 @@ import unicode
 import ./aircraft { Range }
 import ./balance { Balance }
 import ./cargo { LimitBreach, Stowed }
+import ./flight { FlightBreach }
 import ./fuel { FuelFault, TankFault, total_grams }
 import ./inspection { Breach, Inspection }
 import ./plan { Action, ImpossibleStep, Move, Stage, StrayLandingFuel }
@@ -165,12 +166,16 @@ fn failures(range: Range, stage: Stage, inspection: Inspection) -> List<Failure>
   // A stage that fails always has a reason to print.
   claim result.is_empty() == inspection.passes()
 
-  // There's one for each breach, in order, and then one for the balance unless it's in range.
-  claim result.size
-    == inspection.breaches.size + if inspection.balance is :in_range(_) { 0 } else { 1 }
+  // There's one for each breach, in order, then one for the balance unless it's in range, and then
+  // one for each breach in flight.
+  claim result.size == count_before_flight(inspection) + inspection.in_flight.size
   claim every at, breach in inspection.breaches { is_about_breach(result[at], breach) }
   claim if inspection.balance is not :in_range(_) {
-    is_about_balance(result[result.size - 1], stage.aboard, inspection.balance)
+    is_about_balance(result[inspection.breaches.size], stage.aboard, inspection.balance)
+  }
+
+  claim every at, breach in inspection.in_flight {
+    is_about_flight(result[count_before_flight(inspection) + at], stage.aboard, breach)
   }
 
   var found = inspection.breaches.map(breach_failure)
@@ -178,16 +183,15 @@ fn failures(range: Range, stage: Stage, inspection: Inspection) -> List<Failure>
     found.push(failure)
   }
 
-  found
+  found + inspection.in_flight.map(breach => flight_failure(stage.aboard, breach))
 }
 
 // Everything aboard has a part in the balance, so all of it is named.
 fn balance_failure(range: Range, aboard: [Stowed], balance: Balance) -> Failure? {
   (containers, detail) = match balance {
     :in_range(_) => return none
-    :nose_heavy(cg) =>
-      (copy aboard, "CG {meters(cg)} is ahead of the forward limit, {meters(range.forward)}")
-    :tail_heavy(cg) => (copy aboard, "CG {meters(cg)} is behind the aft limit, {meters(range.aft)}")
+    :nose_heavy(cg) => (copy aboard, ahead_of(cg, range.forward))
+    :tail_heavy(cg) => (copy aboard, behind(cg, range.aft))
     :unknown => (
       aboard.filter(stowed => stowed.container.weight_kg is none),
       "the CG can't be found without every weight",
@@ -195,6 +199,33 @@ fn balance_failure(range: Range, aboard: [Stowed], balance: Balance) -> Failure?
   }
 
   Failure { rule: "balance", containers, detail }
+}
+
+fn flight_failure(aboard: [Stowed], breach: FlightBreach) -> Failure {
+  state = match breach.state {
+    :zero_fuel => "zero-fuel"
+    :takeoff => "takeoff"
+    :landing => "landing"
+  }
+
+  weight = total_kilograms(breach.grams)
+  detail = match breach.fault {
+    :overweight(limit) => "weight {weight} is over the limit, {kilograms(limit)}"
+    :envelope(:beyond_ends) => "weight {weight} is outside the envelope"
+    :envelope(:ahead(cg, limit)) => "{ahead_of(cg, limit)} at {weight}"
+    :envelope(:behind(cg, limit)) => "{behind(cg, limit)} at {weight}"
+  }
+
+  rule = if breach.fault is :overweight(_) { "aircraft weight" } else { "envelope" }
+  Failure { rule, containers: aboard, detail: "{state} {detail}" }
+}
+
+fn ahead_of(cg: Meters, limit: Meters) -> Text {
+  "CG {meters(cg)} is ahead of the forward limit, {meters(limit)}"
+}
+
+fn behind(cg: Meters, limit: Meters) -> Text {
+  "CG {meters(cg)} is behind the aft limit, {meters(limit)}"
 }
 
 fn breach_failure(breach: Breach) -> Failure {
@@ -295,4 +326,15 @@ spec fn is_about_breach(failure: Failure, breach: Breach) -> Bool {
 spec fn is_about_balance(failure: Failure, aboard: [Stowed], balance: Balance) -> Bool {
   unweighed = aboard.filter(stowed => stowed.container.weight_kg is none)
   is_about(failure, "balance", if balance is :unknown { unweighed } else { aboard })
+}
+
+spec fn count_before_flight(inspection: Inspection) -> Int {
+  inspection.breaches.size + if inspection.balance is :in_range(_) { 0 } else { 1 }
+}
+
+spec fn is_about_flight(failure: Failure, aboard: [Stowed], breach: FlightBreach) -> Bool {
+  match breach.fault {
+    :overweight(_) => is_about(failure, "aircraft weight", aboard)
+    :envelope(_) => is_about(failure, "envelope", aboard)
+  }
 }

@@ -1,7 +1,8 @@
 import ./cargo { Container, Dimensions }
-import ./plan { Stop }
+import ./fuel { FuelList }
+import ./plan { Placement, Stop }
 import ./samples { container_of, flight_inputs, fuel_of, fuel_to, load, sample_inputs, unload }
-import ./units { FuelWeight }
+import ./units { FuelWeight, Weight }
 import ./verdict { judge }
 
 fn report_on(inputs: Inputs) -> Text { write(inputs, judge(inputs)) }
@@ -130,7 +131,7 @@ test "an aircraft without `flight` takes no fuel" {
 }
 
 test "a landing needs every tank's fuel, and no more in all than its takeoff had" {
-  (landing_fuel_kg, reason): (Map<Text, FuelWeight>?, Str) = each(
+  (landing_fuel_kg, reason): (FuelList?, Str) = each(
     (none, "is needed, since the aircraft has `flight`"),
     (Map.of_pairs([("WING", 0)]), "omits tank TAIL"),
     (fuel_of(0, 30.001), "totals 30.001 kg, more than the takeoff's 30 kg"),
@@ -144,4 +145,52 @@ test "the first stop has no landing" {
   var inputs = flight_inputs([], [])
   inputs.plan.stops[0].landing_fuel_kg = fuel_of(0, 0)
   expect refusal_of(inputs) == "stops[0].landing_fuel_kg is given, but this is the first stop"
+}
+
+// One leg, with container A at P20.
+fn leg(cargo: Weight?, takeoff: FuelList, landing: FuelList) -> Inputs {
+  var inputs = flight_inputs([("A", container_of(cargo))], [])
+  inputs.aircraft.positions["P20"].max_weight_kg = 9000
+  inputs.plan.aboard = [Placement { container: "A", position: "P20" }]
+  inputs.plan.fuel_kg = takeoff
+  inputs.plan.stops.push(Stop { name: "LIS", landing_fuel_kg: landing, steps: [] })
+  inputs
+}
+
+fn failures_in(inputs: Inputs) -> List<Text> {
+  report_on(inputs).lines().filter_map(text => text.strip_prefix("step ").map(rest => "{rest}"))
+}
+
+test "each state may be at its own maximum weight, but not a gram over" {
+  expect failures_in(leg(2000, fuel_of(2000, 500), fuel_of(1000, 0))) == []
+  expect failures_in(leg(2000.001, fuel_of(0, 0), fuel_of(0, 0))) == [
+    "1 (FRA, takeoff): aircraft weight: A at P20: zero-fuel weight 11000.001 kg is over the limit, 11000 kg",
+  ]
+  expect failures_in(leg(2000, fuel_of(2000, 500.001), fuel_of(1000.001, 0))) == [
+    "1 (FRA, takeoff): aircraft weight: A at P20: takeoff weight 13500.001 kg is over the limit, 13500 kg",
+    "2 (LIS, landing): aircraft weight: A at P20: landing weight 12000.001 kg is over the limit, 12000 kg",
+  ]
+}
+
+test "the envelope's failures follow the balance's, and an empty aircraft is checked too" {
+  var inputs = leg(1, fuel_of(0, 1500), fuel_of(0, 0.001))
+  inputs.plan.aboard = []
+  inputs.aircraft.weight_kg = 8999.999
+  inputs.aircraft.cg_m = 19.499
+  inputs.aircraft.cg_range_m.aft = 20.9
+  balance = "balance: no containers aboard: CG 21 m is behind the aft limit, 20.9 m"
+  expect failures_in(inputs) == [
+    "0 (start): {balance}",
+    "1 (FRA, takeoff): {balance}",
+    "1 (FRA, takeoff): envelope: no containers aboard: zero-fuel weight 8999.999 kg is outside the envelope",
+    "1 (FRA, takeoff): envelope: no containers aboard: takeoff CG 21 m is behind the aft limit, 20.874 m at 10499.999 kg",
+    "2 (LIS, landing): envelope: no containers aboard: landing CG 19.499 m is ahead of the forward limit, 19.5 m at 9000 kg",
+  ]
+}
+
+test "with an unweighed container aboard, the states add no lines" {
+  var inputs = leg(none, fuel_of(2000, 0), fuel_of(0, 0))
+  inputs.aircraft.weight_kg = 20_000
+  expect failures_in(inputs).map(text => "{text.split_text(": ").list()[1]}")
+    == ["missing weight", "balance", "missing weight", "balance", "missing weight", "balance"]
 }
