@@ -1,8 +1,8 @@
 // Words a verdict for the load planner.
 import printf
 import unicode
-import ./aircraft { Range }
-import ./balance { Balance }
+import ./aircraft { Aircraft, Range }
+import ./balance { Balance, weigh }
 import ./cargo { LimitBreach, Stowed }
 import ./flight { FlightBreach }
 import ./fuel { FuelFault, TankFault, total_grams }
@@ -19,13 +19,13 @@ data Failure { rule: Text, containers: List<Stowed>, detail: Text }
 pub fn write(inputs: Inputs, verdict: Verdict) -> Text {
   // No failure is left out, and nothing else is put in.
   claim result.bytes
-    == stage_table(verdict).bytes
+    == stage_table(inputs.aircraft, verdict).bytes
       + ['\n']
       + failure_lines(inputs.aircraft.cg_range_m, verdict, verdict.stages.size)
       + ending(inputs, verdict).bytes
 
   range = inputs.aircraft.cg_range_m
-  var report = stage_table(verdict) + "\n"
+  var report = stage_table(inputs.aircraft, verdict) + "\n"
   spec heading = report.bytes
   for number, stage in verdict.stages {
     invariant report.bytes == heading + failure_lines(range, verdict, number)
@@ -90,20 +90,36 @@ fn failure_line(number: Int, move: Move?, failure: Failure) -> Text {
   line("{step_label(number, move)}: {failure.rule}: {names(failure.containers)}: {failure.detail}")
 }
 
-fn stage_table(verdict: Verdict) -> Text {
+// The column of weights is only there for an aircraft with `flight`.
+fn stage_table(aircraft: Aircraft, verdict: Verdict) -> Text {
+  has_weights = aircraft.flight is not none
   var rows: List<List<Text>> = [["Step", "Stop", "Action", "CG (m)", "Result"]]
+  var alignments: List<unicode.Align> = [:right, :left, :left, :right, :left]
+  if has_weights {
+    rows[0].insert(3, "Weight (kg)")
+    alignments.insert(3, :right)
+  }
+
   for number, stage in verdict.stages {
     inspection = verdict.inspections[number]
-    rows.push([
+    var row: List<Text> = [
       "{number}",
       stage.move?.stop else "",
       stage.move.map(move => describe(move.action)) else "start",
       center(inspection.balance),
       if inspection.passes() { "ok" } else { "FAIL" },
-    ])
+    ]
+    if has_weights { row.insert(3, whole_weight(aircraft, stage)) }
+    rows.push(row)
   }
 
-  unicode.format_table(rows, [:right, :left, :left, :right, :left])
+  unicode.format_table(rows, alignments)
+}
+
+// In kilograms, rounded up.
+fn whole_weight(aircraft: Aircraft, stage: Stage) -> Text {
+  mass = weigh(aircraft, stage.fuel, stage.aboard) else return "unknown"
+  "{(mass.grams + 999) / 1000}"
 }
 
 fn center(balance: Balance) -> Text {

@@ -194,3 +194,16 @@ test "with an unweighed container aboard, the states add no lines" {
   expect failures_in(inputs).map(text => "{text.split_text(": ").list()[1]}")
     == ["missing weight", "balance", "missing weight", "balance", "missing weight", "balance"]
 }
+
+test "with `flight`, the table has the whole aircraft's weight, rounded up" {
+  containers: List<(Text, Container)> = [("A", container_of(0.001)), ("B", container_of(none))]
+  steps = [load("A", "P20"), fuel_to(fuel_of(999.999, 0)), load("B", "P22")]
+  expect report_on(flight_inputs(containers, steps)).starts_with("""
+    Step  Stop  Action              Weight (kg)   CG (m)  Result
+       0        start                      9000   20.000  ok
+       1  FRA   load A at P20              9001   20.000  ok
+       2  FRA   fuel to 999.999 kg        10000   20.000  ok
+       3  FRA   load B at P22           unknown  unknown  FAIL
+
+    """)
+}
