@@ -6,6 +6,8 @@ const segregation_json: [u8] = embed "../example/segregation.json"
 const containers_json: [u8] = embed "../example/containers.json"
 const plan_json: [u8] = embed "../example/plan.json"
 const unsafe_plan_json: [u8] = embed "../example/unsafe-plan.json"
+const flight_aircraft_json: [u8] = embed "../example/flight-aircraft.json"
+const flight_plan_json: [u8] = embed "../example/flight-plan.json"
 
 fn with_example(scene: fn()) {
   files: List<(Str, [u8])> = [
@@ -204,4 +206,86 @@ test "a missing file or argument gets no verdict" with scenarios {
     expect run_command("aircraft table containers").exit_code == 2
     expect run_command("--help").stdout.contains("usage: holdcheck")
   })
+}
+
+fn with_flight_example(scene: fn()) {
+  with_example(() => {
+    write_file("aircraft", flight_aircraft_json)
+    write_file("plan", flight_plan_json)
+    scene()
+  })
+}
+
+test "the example's trip with fuel passes" with scenarios {
+  stdout = """
+    Step  Stop  Action             Weight (kg)  CG (m)  Result
+       0        start                    38550  18.698  ok
+       1  FRA   load PARTS at 42         39650  18.945  ok
+       2  FRA   load PAINT at 41         40471  19.088  ok
+       3  FRA   load BLEACH at 12        41111  18.943  ok
+       4  FRA   fuel to 10000 kg         49611  18.866  ok
+       5  FRA   takeoff                  49611  18.866  ok
+       6  LIS   landing                  42811  18.938  ok
+       7  LIS   unload PAINT             41990  18.800  ok
+       8  LIS   unload BLEACH            41350  18.939  ok
+       9  LIS   fuel to 6500 kg          44650  18.929  ok
+      10  LIS   takeoff                  44650  18.929  ok
+      11  FNC   landing                  40550  18.942  ok
+      12  FNC   unload PARTS             39450  18.700  ok
+
+    PASS: 13 stages checked, none failed
+
+    """
+  with_flight_example(() => {
+    expect run_command("aircraft table containers plan") == CommandResult { stdout }
+  })
+}
+
+test "no part of `flight` and no fuel is made up when its field is left out" with scenarios {
+  (file, original, field) = each(
+    ("aircraft", `"max_weight_kg": 8000,`, "flight.tanks.WING.max_weight_kg"),
+    ("aircraft", `, "arm_m": 18.8`, "flight.tanks.WING.arm_m"),
+    ("aircraft", `"max_zero_fuel_kg": 40000,`, "flight.max_zero_fuel_kg"),
+    ("aircraft", `"max_takeoff_kg": 50000,`, "flight.max_takeoff_kg"),
+    ("aircraft", `"max_landing_kg": 44000,`, "flight.max_landing_kg"),
+    ("aircraft", `"weight_kg": 44000,`, "flight.envelope[1].weight_kg"),
+    ("aircraft", `"forward": 18.7,`, "flight.envelope[2].forward"),
+    ("aircraft", `, "aft": 19.3`, "flight.envelope[1].aft"),
+    ("plan", `, "fuel_kg": {"WING": 8000, "CENTER": 2000}`, "stops[0].steps[3].fuel_kg"),
+  )
+  with_flight_example(() => {
+    expect_refusal(run_edited(file, original, ""), file, " {field}: is needed")
+  })
+}
+
+test "a mistake in `flight` or in a list of fuel gets no verdict" with scenarios {
+  start = `{"WING": 1500, "CENTER": 0}`
+  landing = `{"WING": 3200, "CENTER": 0}`
+  (file, original, replacement, message) = each(
+    ("aircraft", `"flight": {`, `"flight": null, "was": {`, "flight: is null"),
+    ("aircraft", `"flight": {`, `"flight": {}, "was": {`, "flight.tanks: is needed"),
+    ("aircraft", `"envelope"`, `"max_ramp_kg": 1, "envelope"`, "isn't allowed here"),
+    ("aircraft", "44000, \"forward", "36000, \"forward", "must be in strictly rising `weight_kg`"),
+    ("aircraft", "44000, \"forward", "50001, \"forward", "must be in strictly rising `weight_kg`"),
+    ("aircraft", "18.7", "19.101", "flight.envelope[2]: can't have `forward` behind `aft`"),
+    (
+      "aircraft",
+      `"envelope": [`,
+      `"envelope": [{"weight_kg": 1, "forward": 1, "aft": 1}], "was": [`,
+      "flight.envelope: needs two or more points",
+    ),
+    ("plan", start, "null", "fuel_kg: is null"),
+    ("plan", landing, "null", "stops[1].landing_fuel_kg: is null"),
+    ("plan", "3200", "null", "stops[1].landing_fuel_kg.WING: is null"),
+    ("plan", "3200", `3200, "WING": 0`, "stops[1].landing_fuel_kg.WING: appears twice"),
+    ("plan", "8000", "-0.001", "stops[0].steps[3].fuel_kg.WING: must be 0 to 1000000000"),
+    ("plan", `"fuel",`, `"takeoff",`, "stops[0].steps[3].action: must be load, unload or fuel"),
+    (
+      "plan",
+      `"FRA",`,
+      `"FRA", "landing_fuel_kg": {},`,
+      "stops[0].landing_fuel_kg is given, but this is the first stop",
+    ),
+  )
+  with_flight_example(() => expect_refusal(run_edited(file, original, replacement), file, message))
 }
