@@ -2,14 +2,15 @@
 // kilograms. One kind of world is small, so that ties and clashes are common. The other is large
 // and nearly safe, so that one failure is often all that's wrong with a full hold.
 import random
-import ./aircraft { Aircraft, Position, Range }
+import ./aircraft { Aircraft, Flight, Point, Position, Range, Tank }
 import ./cargo { Classes, Container, Dimensions }
+import ./fuel { FuelList }
 import ./geometry { Space, Span }
 import ./plan { Placement, Plan, Step, Stop }
 import ./report
-import ./samples { load, unload }
+import ./samples { fuel_to, load, unload }
 import ./segregation { Table }
-import ./units { Coordinate, Distance, Length, Weight }
+import ./units { Coordinate, Distance, FuelWeight, Length, Weight }
 import ./verdict { Inputs, judge }
 
 type Index = Int where 0 <= it <= 3
@@ -26,6 +27,15 @@ data Crate { weight: Small?, sides: [Small; 3], classes: Packages }
 // A turn unloads its crate if that's aboard, and otherwise loads it.
 data Turn { crate: Size, slot: Size }
 
+// The kilograms in each of two tanks.
+type Tanks = [Int; 2]
+
+// A point of the envelope.
+data Corner { weight: Int, forward: Int, aft: Int }
+
+// What `flight` gives. The plan's fuel is drawn from the seed.
+data Flying { tank_arms: [Int; 2], maxima: Map<Text, Int>, corners: List<Corner>, seed: u64 }
+
 data World {
   slots: List<Slot>,
   crates: List<Crate>,
@@ -33,6 +43,7 @@ data World {
   entries: [[Index?; 3]; 3],
   start: List<Turn>,
   stops: List<List<Turn>>,
+  flying: Flying?,
 }
 
 fn Slot.arm(self) -> Int { 2 * @x + 1 }
@@ -68,11 +79,12 @@ fn World.are_unsafe(self, one: Class, other: Class, squared: Int) -> Bool {
 }
 
 fn label(turns: [Turn]) -> Text {
+  if turns.is_empty() { return "no containers aboard" }
   turns.map(turn => "C{turn.crate} at P{turn.slot}").join(", ")
 }
 
 // Each failure is its rule and its containers.
-fn World.failures(self, aboard: [Turn]) -> List<Text> {
+fn World.failures(self, aboard: [Turn], fuel: Tanks) -> List<Text> {
   var found = List<Text>()
   for i, turn in aboard {
     crate = @crates[turn.crate]
@@ -107,7 +119,7 @@ fn World.failures(self, aboard: [Turn]) -> List<Text> {
   unweighed = aboard.filter(turn => @crates[turn.crate].weight is none)
   if not unweighed.is_empty() { return found + ["balance: {label(unweighed)}"] }
 
-  arms = @arms(aboard)
+  arms = @arms(aboard, fuel)
   if not 3.0 <= F64(arms.sum()) / F64(arms.size) <= 5.0 { found.push("balance: {label(aboard)}") }
 
   found
@@ -115,8 +127,12 @@ fn World.failures(self, aboard: [Turn]) -> List<Text> {
 
 // The aircraft is 4 kg at 4 m, so the center of gravity is the mean of a list with an arm for each
 // kilogram.
-fn World.arms(self, aboard: [Turn]) -> List<Int> {
+fn World.arms(self, aboard: [Turn], fuel: Tanks) -> List<Int> {
   var arms = List.filled(4, 4)
+  if @flying is some(flying) {
+    for tank in 0..2 { arms.grow_by(fuel[tank], flying.tank_arms[tank]) }
+  }
+
   for turn in aboard {
     if @crates[turn.crate].weight is some(weight) { arms.grow_by(weight, @slots[turn.slot].arm()) }
   }
@@ -124,13 +140,84 @@ fn World.arms(self, aboard: [Turn]) -> List<Int> {
   arms
 }
 
-fn World.shown_center(self, aboard: [Turn]) -> Text {
+fn World.shown_center(self, aboard: [Turn], fuel: Tanks) -> Text {
   if aboard.any(turn => @crates[turn.crate].weight is none) { return "unknown" }
-  arms = @arms(aboard)
+  arms = @arms(aboard, fuel)
   mean = F64(arms.sum()) / F64(arms.size)
   rounding: Round = if mean < 3.0 { :floor } else if mean > 5.0 { :ceiling } else { :half_even }
   millimeters = arms.sum().mul_div(1000, arms.size, rounding) else panic("the world is small")
   "{millimeters / 1000}.{(millimeters % 1000).zero_pad(3)}"
+}
+
+fn World.shown_weight(self, aboard: [Turn], fuel: Tanks) -> Text {
+  if @flying is none { return "" }
+  if aboard.any(turn => @crates[turn.crate].weight is none) { return "unknown " }
+  "{@arms(aboard, fuel).size} "
+}
+
+fn meters(millimeters: Int) -> Text { "{F64(millimeters) / 1000.0} m" }
+
+// A state's failures, in order, each with its detail.
+fn World.state_failures(self, state: Str, aboard: [Turn], fuel: Tanks) -> List<Text> {
+  flying = @flying else panic("only an aircraft that flies has states")
+  if aboard.any(turn => @crates[turn.crate].weight is none) { return [] }
+  arms = @arms(aboard, if state == "zero-fuel" { [0, 0] } else { fuel })
+  weight = arms.size
+  about = "{label(aboard)}: {state}"
+  var found = List<Text>()
+  if weight > flying.maxima[state] {
+    found.push(
+      "aircraft weight: {about} weight {weight} kg is over the limit, {flying.maxima[state]} kg"
+    )
+  }
+
+  low = flying.corners.last_where(corner => corner.weight <= weight)
+  high = flying.corners.first_where(corner => corner.weight >= weight)
+  (some(from), some(to)) =
+    (low, high) else return found + ["envelope: {about} weight {weight} kg is outside the envelope"]
+
+  // Each limit is a fraction over `span`.
+  span = max(to.weight - from.weight, 1)
+  forward = from.forward * span + (to.forward - from.forward) * (weight - from.weight)
+  aft = from.aft * span + (to.aft - from.aft) * (weight - from.weight)
+  if arms.sum() * span < forward * weight {
+    cg = meters((1000 * arms.sum()).floor_div(weight))
+    limit = meters((1000 * forward).ceil_div(span))
+    found.push("envelope: {about} CG {cg} is ahead of the forward limit, {limit} at {weight} kg")
+  }
+
+  if arms.sum() * span > aft * weight {
+    cg = meters((1000 * arms.sum()).ceil_div(weight))
+    limit = meters((1000 * aft).floor_div(span))
+    found.push("envelope: {about} CG {cg} is behind the aft limit, {limit} at {weight} kg")
+  }
+
+  found
+}
+
+fn Flying.flight(self) -> Flight {
+  Flight {
+    tanks: Map.of(
+      [0, 1],
+      i => ("T{i}", Tank { max_weight_kg: 3, arm_m: Coordinate(@tank_arms[i]) }),
+    ),
+    max_zero_fuel_kg: Weight(@maxima["zero-fuel"]),
+    max_takeoff_kg: Weight(@maxima["takeoff"]),
+    max_landing_kg: Weight(@maxima["landing"]),
+    envelope: @corners.map(corner => Point {
+      weight_kg: Weight(corner.weight),
+      forward: Coordinate(corner.forward),
+      aft: Coordinate(corner.aft),
+    }),
+  }
+}
+
+fn list_of(fuel: Tanks) -> FuelList { Map.of([1, 0], i => ("T{i}", FuelWeight(fuel[i]))) }
+
+// Up to `most` kilograms in all.
+fn draw_fuel(edit rng: random.Rng, most: Int = 6) -> Tanks {
+  first = rng.below(min(most, 3) + 1)
+  [first, rng.below(min(most - first, 3) + 1)]
 }
 
 fn Slot.position(self) -> Position {
@@ -170,6 +257,7 @@ fn World.inputs(self, plan: Plan) -> Inputs {
       cg_m: 4,
       cg_range_m: Range { forward: 3, aft: 5 },
       positions,
+      flight: @flying.map(flying => flying.flight()),
     },
     table: Table { separation_m },
     containers,
@@ -178,7 +266,17 @@ fn World.inputs(self, plan: Plan) -> Inputs {
 }
 
 // One stage, with the words that the table and the failures use for its step.
-data Snapshot { row: Text, step: Text, aboard: List<Turn> }
+data Snapshot { row: Text, step: Text, aboard: List<Turn>, fuel: Tanks, states: List<Text> = [] }
+
+fn snapshot_at(
+  stop: Int,
+  action: Str,
+  aboard: [Turn],
+  fuel: Tanks,
+  states: [Text] = [],
+) -> Snapshot {
+  Snapshot { row: "S{stop} {action}", step: "S{stop}, {action}", aboard, fuel, states }
+}
 
 fn World.play(self) -> (Plan, List<Snapshot>) {
   var aboard = List<Turn>()
@@ -189,9 +287,22 @@ fn World.play(self) -> (Plan, List<Snapshot>) {
   placements =
     aboard.map(turn => Placement { container: "C{turn.crate}", position: "P{turn.slot}" })
   var plan = Plan { aboard: placements, stops: [] }
-  var snapshots: List<Snapshot> = [Snapshot { row: "start", step: "start", aboard }]
+  var rng = random.new(@flying?.seed else 0), fuel: Tanks = [0, 0]
+  if @flying is not none {
+    fuel = draw_fuel(edit rng)
+    plan.fuel_kg = list_of(fuel)
+  }
+
+  var snapshots: List<Snapshot> = [Snapshot { row: "start", step: "start", aboard, fuel }]
   for stop, turns in @stops {
-    var steps = List<Step>()
+    var steps = List<Step>(), landing_fuel_kg: FuelList? = none
+    if @flying is not none and stop > 0 {
+      snapshots.push(snapshot_at(stop - 1, "takeoff", aboard, fuel, ["zero-fuel", "takeoff"]))
+      fuel = draw_fuel(edit rng, fuel.sum())
+      landing_fuel_kg = list_of(fuel)
+      snapshots.push(snapshot_at(stop, "landing", aboard, fuel, ["landing"]))
+    }
+
     for turn in turns {
       action: Text = if aboard.find_where(other => other.crate == turn.crate) is some(at) {
         _ = aboard.remove(at)
@@ -203,29 +314,48 @@ fn World.play(self) -> (Plan, List<Snapshot>) {
         "load {label([turn])}"
       }
 
-      snapshots.push(Snapshot { row: "S{stop} {action}", step: "S{stop}, {action}", aboard })
+      snapshots.push(snapshot_at(stop, action, aboard, fuel))
+      if @flying is not none and rng.below(3) == 0 {
+        fuel = draw_fuel(edit rng)
+        steps.push(fuel_to(list_of(fuel)))
+        snapshots.push(snapshot_at(stop, "fuel to {fuel.sum()} kg", aboard, fuel))
+      }
     }
 
-    plan.stops.push(Stop { name: "S{stop}", steps })
+    plan.stops.push(Stop { name: "S{stop}", landing_fuel_kg, steps })
   }
 
   (plan, snapshots)
 }
 
-// A report without its padding, its blank lines or the details of its failures.
-data Outline { rows: List<Text> = [], failures: Set<Text> = Set(), ending: List<Text> = [] }
+// A report without its padding, its blank lines or the details of its failures. The states'
+// failures are kept whole, and in order.
+data Outline {
+  rows: List<Text> = [],
+  failures: Set<Text> = Set(),
+  state_failures: List<Text> = [],
+  ending: List<Text> = [],
+}
 
 fn World.expected(self, snapshots: [Snapshot]) -> Outline {
   var outline = Outline {}, failed = 0
   for number, snapshot in snapshots {
-    failures = @failures(snapshot.aboard)
+    failures = @failures(snapshot.aboard, snapshot.fuel)
     for failure in failures {
       outline.failures.add("step {number} ({snapshot.step}): {failure}")
     }
 
-    if not failures.is_empty() { failed += 1 }
-    result = if failures.is_empty() { "ok" } else { "FAIL" }
-    outline.rows.push("{number} {snapshot.row} {@shown_center(snapshot.aboard)} {result}")
+    in_flight =
+      snapshot.states.flat_map(state => @state_failures(state, snapshot.aboard, snapshot.fuel))
+    for failure in in_flight {
+      outline.state_failures.push("step {number} ({snapshot.step}): {failure}")
+    }
+
+    passes = failures.is_empty() and in_flight.is_empty()
+    if not passes { failed += 1 }
+    numbers =
+      @shown_weight(snapshot.aboard, snapshot.fuel) + @shown_center(snapshot.aboard, snapshot.fuel)
+    outline.rows.push("{number} {snapshot.row} {numbers} {if passes { "ok" } else { "FAIL" }}")
   }
 
   var left_out = List<Text>()
@@ -255,7 +385,9 @@ fn outline_of(text: Str) -> Outline {
   (table, rest) = text.cut_text("\n\n")
   outline.rows = table.lines()[1..].map(row => row.words().list().join(" "))
   for line in (rest else "").lines().filter(line => not line.is_empty()) {
-    if line.starts_with("step ") {
+    if line.contains(": aircraft weight: ") or line.contains(": envelope: ") {
+      outline.state_failures.push(line)
+    } else if line.starts_with("step ") {
       outline.failures.add(line.split_text(": ").list()[..3].join(": "))
     } else {
       outline.ending.push(line)
@@ -278,6 +410,24 @@ fn expect_agreement(world: World) {
   }
 }
 
+// Tries the world as it is, and then with `flight`. Its limits are drawn from around the weights
+// that it may reach, which are up to about `heaviest`.
+fn expect_agreement_with_and_without_flight(world: World, seed: u64, heaviest: Int) {
+  expect_agreement(world)
+
+  var rng = random.new(seed), corners = List<Corner>(), weight = 2
+  for _ in 0..2 + rng.below(3) {
+    weight += 1 + rng.below(if corners.is_empty() { 4 } else { heaviest / 2 })
+    forward = 3 + rng.below(2)
+    corners.push(Corner { weight, forward, aft: forward + rng.below(3) })
+  }
+
+  states: List<Text> = ["zero-fuel", "takeoff", "landing"]
+  maxima = Map.of(states, state => (state, 4 + rng.below(heaviest)))
+  flying = Flying { tank_arms: [rng.below(9), rng.below(9)], maxima, corners, seed }
+  expect_agreement(World { ..world, flying })
+}
+
 fn turns_of(pairs: [(Index, Index)]) -> List<Turn> {
   pairs.map(((crate, slot)) => Turn { crate, slot })
 }
@@ -289,15 +439,19 @@ test "in a small world, the report has the model's failures and no others" (
   entries: [[Index?; 3]; 3],
   start: List<(Index, Index)>,
   stops: List<List<(Index, Index)>>,
+  seed: u64,
 ) {
-  expect_agreement(World {
+  world = World {
     slots: copy slots[..],
     crates: copy crates[..],
     is_c_listed,
     entries,
     start: turns_of(start),
     stops: stops.map(turns_of),
-  })
+    flying: none,
+  }
+
+  expect_agreement_with_and_without_flight(world, seed, 14)
 }
 
 // There are 32 slots that don't overlap, and a harmless crate for each. `oddities` replaces a few
@@ -328,7 +482,7 @@ fn large_world(
     }))
   }
 
-  World { slots, crates, is_c_listed, entries, start: runs[0], stops: runs[1..] }
+  World { slots, crates, is_c_listed, entries, start: runs[0], stops: runs[1..], flying: none }
 }
 
 type Oddities = List<Crate> where it.size <= 3
@@ -339,5 +493,9 @@ test "in a large world, the report has the model's failures and no others" (
   is_c_listed: Bool,
   entries: [[Index?; 3]; 3],
 ) {
-  expect_agreement(large_world(seed, oddities, is_c_listed, entries))
+  expect_agreement_with_and_without_flight(
+    large_world(seed, oddities, is_c_listed, entries),
+    seed,
+    50,
+  )
 }
