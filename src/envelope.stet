@@ -16,7 +16,10 @@ pub fn find_excursion(envelope: Envelope, mass: Mass) -> Excursion? {
 
   if mass.grams < envelope[0].weight_kg.units { return :beyond_ends }
   for at in 1..envelope.size {
+    invariant at == 1 or mass.grams > envelope[at - 1].weight_kg.units
+
     if mass.grams <= envelope[at].weight_kg.units {
+      proof any_span_decides(envelope, at, mass.grams, mass.moment)
       return excursion_between(envelope[at - 1], envelope[at], mass)
     }
   }
@@ -26,6 +29,8 @@ pub fn find_excursion(envelope: Envelope, mass: Mass) -> Excursion? {
 
 fn excursion_between(low: Point, high: Point, mass: Mass) -> Excursion? {
   proved require low.weight_kg < high.weight_kg and spans(low, high, mass.grams)
+  claim (result is none) == is_within(low, high, mass.grams, mass.moment)
+  claim if result is some(found) { is_past_limit(low, high, mass.grams, mass.moment, found) }
 
   // A limit is the average of the two points', in which the nearer point counts for more. That's a
   // fraction, which a Mass holds exactly, so nothing is rounded before the verdict.
@@ -35,9 +40,14 @@ fn excursion_between(low: Point, high: Point, mass: Mass) -> Excursion? {
   forward = Mass { grams, moment: low_share * low.forward.units + high_share * high.forward.units }
   aft = Mass { grams, moment: low_share * low.aft.units + high_share * high.aft.units }
 
+  prove forward.moment == forward_limit(low, high, mass.grams)
+  prove aft.moment == aft_limit(low, high, mass.grams)
+
   if mass.moment * grams < forward.moment * mass.grams {
+    proof rounds_apart(mass, forward)
     :ahead(mass.center(:floor), forward.center(:ceiling))
   } else if mass.moment * grams > aft.moment * mass.grams {
+    proof rounds_apart(aft, mass)
     :behind(mass.center(:ceiling), aft.center(:floor))
   } else {
     none
@@ -109,4 +119,45 @@ pub spec fn is_true_excursion(
     spans(envelope[i - 1], envelope[i], weight)
       and is_past_limit(envelope[i - 1], envelope[i], weight, moment, found)
   }
+}
+
+// A weight that's exactly at a point is spanned on both sides of it, and they give the same limits.
+proof fn any_span_decides(envelope: Envelope, at: Int, weight: Int, moment: Int) {
+  require 1 <= at < envelope.size, spans(envelope[at - 1], envelope[at], weight)
+  claim is_in_envelope(envelope, weight, moment)
+    == is_within(envelope[at - 1], envelope[at], weight, moment)
+
+  prove every i in 1..envelope.size {
+    if spans(envelope[i - 1], envelope[i], weight) {
+      is_within(envelope[i - 1], envelope[i], weight, moment)
+        == is_within(envelope[at - 1], envelope[at], weight, moment)
+    }
+  } by {
+    prove at - 1 <= i <= at + 1
+    at_an_end(envelope[i - 1], envelope[i], weight, moment)
+    at_an_end(envelope[at - 1], envelope[at], weight, moment)
+  }
+}
+
+proof fn at_an_end(low: Point, high: Point, weight: Int, moment: Int) {
+  require low.weight_kg < high.weight_kg
+  claim if weight == low.weight_kg.units {
+    is_within(low, high, weight, moment)
+      == (low.forward.units * weight <= moment <= low.aft.units * weight)
+  }
+
+  claim if weight == high.weight_kg.units {
+    is_within(low, high, weight, moment)
+      == (high.forward.units * weight <= moment <= high.aft.units * weight)
+  }
+}
+
+proof fn rounds_apart(front: Mass, back: Mass) {
+  require front.moment * back.grams < back.moment * front.grams
+  claim front.center(:floor) < back.center(:ceiling)
+
+  floor = front.center(:floor).units
+  ceiling = back.center(:ceiling).units
+  prove floor * front.grams * back.grams <= front.moment * back.grams
+  prove back.moment * front.grams <= ceiling * back.grams * front.grams
 }

@@ -57,12 +57,16 @@ fn tank_faults(tanks: Map<Text, Tank>, list: FuelList) -> List<TankFault> {
   claim result.is_empty() == fits_tanks(tanks, list)
   claim every fault: TankFault { result.has(fault) == is_tank_fault(tanks, list, fault) }
 
-  var faults = List<TankFault>()
-  for name, _ in list {
-    if not tanks.has(name) { faults.push(:unknown(name)) }
-  }
-
+  var faults = list.keys().filter(name => not tanks.has(name)).map(name => TankFault.unknown(name))
   for name, tank in tanks {
+    invariant every fault: TankFault {
+      faults.has(fault)
+        == (is_tank_fault(tanks, list, fault) and match fault {
+          :unknown(_) => true
+          :omitted(named) | :overfilled(named, _) => not _rest.has(named)
+        })
+    }
+
     match list.get(name) {
       none => faults.push(:omitted(name))
       some(weight) => if weight > tank.max_weight_kg {

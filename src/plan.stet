@@ -80,13 +80,13 @@ pub fn Plan.stages(self, catalog: Catalog) -> List<Stage> {
     // This step comes next among all of the plan's, so if it's impossible then the plan is.
     spec done = steps_through(self, catalog, at)
     spec steps = steps_through(self, catalog, moves.size)
-    prove steps[..done.size] == done and steps[done.size] == move.action
-    prove steps_through(self, catalog, at + 1) == done + [move.action]
+    prove identical(steps[..done.size], done) and identical(steps[done.size], move.action)
+    prove identical(steps_through(self, catalog, at + 1), done + [move.action])
     prove is_possible(catalog, stages[at].aboard, move.action)
       == can_follow(catalog, done, move.action)
 
     aboard = after(catalog, stages[at].aboard, move.action) catch obstacle {
-      prove stands_in_way(catalog, done, move.action, obstacle)
+      proof blocks_after(catalog, done, stages[at].aboard, move.action, obstacle)
       fail ImpossibleStep { number: at + 1, move, obstacle }
     }
 
@@ -103,11 +103,11 @@ pub fn Plan.stages(self, catalog: Catalog) -> List<Stage> {
 fn Catalog.lands_at(self, stop: Int) -> Bool { @tanks is not none and stop > 0 }
 
 fn Plan.moves(self, catalog: Catalog) -> List<Move> {
-  claim result == moves_of(self, catalog)
+  claim identical(result, moves_of(self, catalog))
 
   var moves = List<Move>()
   for at, stop in @stops {
-    invariant moves == moves_at(@stops[..at], catalog.tanks is not none)
+    invariant identical(moves, moves_at(@stops[..at], catalog.tanks is not none))
 
     if catalog.lands_at(at) {
       moves.push(Move { stop: @stops[at - 1].name, action: :takeoff })
@@ -141,6 +141,7 @@ fn starting_load(catalog: Catalog, placements: [Placement]) -> List<Stowed> {
 fn after(catalog: Catalog, aboard: [Stowed], action: Action) -> List<Stowed> {
   claim succeeds == is_possible(catalog, aboard, action)
   claim if succeeds { follows(catalog, aboard, action, result) }
+  claim if fails Obstacle(obstacle) { blocks(catalog, aboard, action, obstacle) }
 
   match action {
     :step(:load(Placement { container: name, position: position_name })) => {
@@ -233,7 +234,8 @@ spec fn follows(catalog: Catalog, earlier: [Stowed], action: Action, later: [Sto
 }
 
 spec fn leads_to(catalog: Catalog, earlier: Stage, move: Move, later: Stage) -> Bool {
-  later.move == move
+  later.move is some(made)
+    and identical(made, move)
     and is_possible(catalog, earlier.aboard, move.action)
     and follows(catalog, earlier.aboard, move.action, later.aboard)
 }
@@ -356,6 +358,30 @@ spec fn stands_in_way(
   }
 }
 
+// The same, judged by what's aboard.
+spec fn blocks(catalog: Catalog, aboard: [Stowed], action: Action, obstacle: Obstacle) -> Bool {
+  match obstacle {
+    :already_aboard(name) => action is :step(:load(placement))
+      and placement.container == name
+      and any stowed in aboard { stowed.name == name }
+    :not_aboard(name) => action is :step(:unload(removal))
+      and removal.container == name
+      and every stowed in aboard { stowed.name != name }
+    else => stands_in_way(catalog, [], action, obstacle)
+  }
+}
+
+proof fn blocks_after(
+  catalog: Catalog,
+  done: [Action],
+  aboard: [Stowed],
+  action: Action,
+  obstacle: Obstacle,
+) {
+  require is_left_by(done, aboard), blocks(catalog, aboard, action, obstacle)
+  claim stands_in_way(catalog, done, action, obstacle)
+}
+
 spec fn is_first_obstacle(
   catalog: Catalog,
   done: [Action],
@@ -391,7 +417,7 @@ pub spec fn is_first_impossible(plan: Plan, catalog: Catalog, named: ImpossibleS
   if not 1 <= number <= moves.size { return false }
 
   done = steps_through(plan, catalog, number - 1)
-  move == moves[number - 1]
+  identical(move, moves[number - 1])
     and are_possible(catalog, done)
     and can_fuel_through(plan, catalog, number - 1)
     and (is_about_fuel or stands_in_way(catalog, done, move.action, named.obstacle))
