@@ -32,6 +32,20 @@ fn excursion_between(low: Point, high: Point, mass: Mass) -> Excursion? {
   claim (result is none) == is_within(low, high, mass.grams, mass.moment)
   claim if result is some(found) { is_past_limit(low, high, mass.grams, mass.moment, found) }
 
+  // A center of gravity that both points allow is never refused, and one that's ahead of both
+  // points' limits or behind both never passes.
+  claim if max(low.forward, high.forward).units * mass.grams
+      <= mass.moment
+      <= min(low.aft, high.aft).units * mass.grams {
+    result is none
+  }
+
+  claim if result is none {
+    min(low.forward, high.forward).units * mass.grams
+      <= mass.moment
+      <= max(low.aft, high.aft).units * mass.grams
+  }
+
   // A limit is the average of the two points', in which the nearer point counts for more. That's a
   // fraction, which a Mass holds exactly, so nothing is rounded before the verdict.
   low_share = high.weight_kg.units - mass.grams

@@ -1,10 +1,11 @@
 // Judges a whole plan.
 import ./aircraft { Aircraft }
+import ./balance { total_weight }
 import ./cargo { Container }
 import ./inspection { Inspection, inspect, is_inspection_of, is_safe }
 import ./plan {
   Catalog, ImpossibleStep, Plan, Stage, StrayLandingFuel, are_stages_of, can_be_carried_out,
-  has_stray_fuel, is_first_impossible,
+  has_leg, has_stray_fuel, no_leg_is_skipped, is_first_impossible,
 }
 import ./segregation { Table }
 
@@ -64,7 +65,35 @@ pub fn judge(inputs: Inputs) -> Verdict {
     }
   }
 
+  // With `flight`, no leg goes unchecked.
+  claim if succeeds and inputs.aircraft.flight is not none {
+    every stop in 1..inputs.plan.stops.size {
+      has_leg(inputs.plan, inputs.catalog(), result.stages, stop)
+    }
+  }
+
+  // A plan never passes if the aircraft, with its fuel and cargo, is too heavy to take off or land.
+  claim if succeeds and result.passes() and inputs.aircraft.flight is some(flight) {
+    every stage in result.stages {
+      if stage.move is some(move) {
+        weight = total_weight(inputs.aircraft, stage.fuel, stage.aboard)
+        match move.action {
+          :takeoff => weight <= flight.max_takeoff_kg.units
+            and weight - stage.fuel.grams <= flight.max_zero_fuel_kg.units
+          :landing(_) => weight <= flight.max_landing_kg.units
+          :step(_) => true
+        }
+      }
+    }
+  }
+
   stages = inputs.plan.stages(inputs.catalog())
+  prove every stop in 1..inputs.plan.stops.size {
+    if inputs.aircraft.flight is not none { has_leg(inputs.plan, inputs.catalog(), stages, stop) }
+  } by {
+    no_leg_is_skipped(inputs.plan, inputs.catalog(), stages, stop)
+  }
+
   inspections = stages.map(stage => inspect(inputs.aircraft, inputs.table, stage))
   Verdict { stages, inspections }
 }
