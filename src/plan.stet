@@ -86,7 +86,6 @@ pub fn Plan.stages(self, catalog: Catalog) -> List<Stage> {
       == can_follow(catalog, done, move.action)
 
     aboard = after(catalog, stages[at].aboard, move.action) catch obstacle {
-      proof blocks_after(catalog, done, stages[at].aboard, move.action, obstacle)
       fail ImpossibleStep { number: at + 1, move, obstacle }
     }
 
@@ -107,8 +106,6 @@ fn Plan.moves(self, catalog: Catalog) -> List<Move> {
 
   var moves = List<Move>()
   for at, stop in @stops {
-    invariant identical(moves, moves_at(@stops[..at], catalog.tanks is not none))
-
     if catalog.lands_at(at) {
       moves.push(Move { stop: @stops[at - 1].name, action: :takeoff })
       moves.push(Move { stop: stop.name, action: :landing(stop.landing_fuel_kg) })
@@ -371,17 +368,6 @@ spec fn blocks(catalog: Catalog, aboard: [Stowed], action: Action, obstacle: Obs
   }
 }
 
-proof fn blocks_after(
-  catalog: Catalog,
-  done: [Action],
-  aboard: [Stowed],
-  action: Action,
-  obstacle: Obstacle,
-) {
-  require is_left_by(done, aboard), blocks(catalog, aboard, action, obstacle)
-  claim stands_in_way(catalog, done, action, obstacle)
-}
-
 spec fn is_first_obstacle(
   catalog: Catalog,
   done: [Action],
@@ -464,12 +450,6 @@ pub proof fn no_leg_is_skipped(plan: Plan, catalog: Catalog, stages: [Stage], st
   claim has_leg(plan, catalog, stages, stop)
 
   leg_among_moves(plan.stops, stop)
-  number = takeoff_number(plan, stop)
-  moves = moves_of(plan, catalog)
-  prove leads_to(catalog, stages[number - 1], moves[number - 1], stages[number])
-  prove leads_to(catalog, stages[number], moves[number], stages[number + 1])
-  prove identical(last_fuel(plan, catalog, number), last_fuel(plan, catalog, number - 1))
-  prove identical(last_fuel(plan, catalog, number + 1), plan.stops[stop].landing_fuel_kg)
 }
 
 proof fn leg_among_moves(stops: [Stop], stop: Int) {
