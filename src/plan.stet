@@ -163,7 +163,7 @@ fn fuel_after(catalog: Catalog, fuel: Fuel, action: Action) -> Fuel {
     :step(:load(_)) | :step(:unload(_)) | :takeoff => return fuel
   }
 
-  // Fuel may move between tanks in flight, so only the total has to fall.
+  // Fuel may move between tanks in flight, so it's only the total that can't rise.
   later = fill(catalog.tanks, list) catch fault { fail Obstacle.bad_fuel(fault) }
   if action is :landing(_) and later.grams > fuel.grams {
     fail Obstacle.gained_fuel(fuel.grams, later.grams)
