@@ -1,13 +1,16 @@
 # Notes
 
 ## Open questions about the spec
-None. The owner has decided the earlier ones, which are the first six of the other rules.
+- **Should a list fail if the aircraft is out of balance only partway through it?** The ticket gives
+  a list one stage and one row, and doesn't mention the states in between. But the containers come off
+  one at a time, the spec is about tipping while half loaded, and rule 2 allows no exception. So for
+  now the step fails, and its row says FAIL beside a final CG that may be in range.
 
 ## Rules that must always hold
 1. A plan passes only if every stage passes: the start, the state after each step and, with `flight`,
    each takeoff and landing.
 2. The aircraft is never called balanced when its center of gravity is outside the allowed range,
-   by however little.
+   by however little. That includes partway through a list of containers that's being unloaded.
 3. No container passes in a position that it's too heavy or too large for, or in space that another
    container takes.
 4. Dangerous goods never pass closer together than the strictest separation for any of their
@@ -19,6 +22,9 @@ None. The owner has decided the earlier ones, which are the first six of the oth
    safe one isn't refused.
 9. With `flight`, no leg between two stops goes unchecked, and no tank's fuel is ever guessed.
 10. Without `flight`, a plan gets the report that it got before flights were checked.
+11. After an unload, just the containers that it names have gone. The others, and the fuel, are as
+    they were.
+12. A plan with no list of containers gets the report that it got before an unload could give one.
 
 ## Other rules
 Decided by the owner:
@@ -37,9 +43,15 @@ The rest:
   numbered among them.
 - A failure is reported again at every step for as long as it stands.
 - A balance failure names everything aboard, or just the unweighed containers if there are any.
+- Each point partway through a list at which the balance fails has its own line, ahead of the step's
+  other failures. It names what's aboard at that point, and ends with the container that just came off.
+- Only the balance is checked partway through a list. Any other rule that's broken there was already
+  broken, and reported, at the stage before. It's reported again only if it outlasts the list.
 - A step is impossible if it names an unknown container or position, loads a container that's
-  aboard, or unloads one that isn't. So is a start, a fuel step or a landing whose fuel is refused.
-  The first such step is named, with every tank at fault in its list, and nothing is checked.
+  aboard, or unloads one that isn't aboard when its turn comes. So is a start, a fuel step or a
+  landing whose fuel is refused. The first such step is named, with the first such container or every
+  tank at fault in its list, and nothing is checked.
+- An unload's `container` or `containers` can't be null, even if the other one is given.
 - Landing fuel at the first stop, or for an aircraft without `flight`, belongs to no step. Its field
   is named, ahead of any impossible step.
 - Fuel may move between tanks in flight, so only a landing's total is held to its takeoff's.
