@@ -125,6 +125,28 @@ fn expect_refusal(outcome: CommandResult, file: Str, ending: Str) {
   expect outcome.stderr.starts_with("holdcheck: {file}:") and outcome.stderr.ends_with("{ending}\n")
 }
 
+test "an unload gives one container or a list of them, and a load gives one" with scenarios {
+  paint = `"unload", "container": "PAINT"`
+  (replacement, message) = each(
+    (`"unload", "containers": []`, ".containers: needs one or more names"),
+    (`"unload", "containers": null`, ".containers: is null"),
+    (`"unload", "containers": ["PAINT", null]`, ".containers[1]: is null"),
+    (`"unload", "container": null`, ".container: is null"),
+    (`"unload", "container": null, "containers": ["PAINT"]`, ".container: is null"),
+    (paint + `, "containers": null`, ".containers: is null"),
+    (paint + `, "containers": ["PAINT"]`, ": can't have both `container` and `containers`"),
+    (`"unload"`, ": needs `container` or `containers`"),
+    (
+      `"load", "containers": ["PAINT"], "position": "41"`,
+      ".containers: line 10: containers isn't allowed here. Did you mean container?",
+    ),
+  )
+  stderr = "holdcheck: plan:10: stops[1].steps[0]{message}\n"
+  with_example(() => {
+    expect run_edited("plan", paint, replacement) == CommandResult { exit_code: 2, stderr }
+  })
+}
+
 test "no limit, size or step is made up when its field is left out" with scenarios {
   (file, original, field) = each(
     ("aircraft", `"weight_kg": 42000,`, "weight_kg"),

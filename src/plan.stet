@@ -10,12 +10,24 @@ pub data Plan { fuel_kg: FuelList? = none, aboard: List<Placement> = [], stops: 
 pub data Stop { name: Text, landing_fuel_kg: FuelList? = none, steps: List<Step> }
 pub type Step = load(Placement) | unload(Removal) | fuel(Fueling)
 pub data Placement { container: Text, position: Text }
-pub data Removal { container: Text }
 pub data Fueling { fuel_kg: FuelList }
+
+pub data Removal { container: Text? = none, containers: Names? = none }
+  where container is none or containers is none, "can't have both `container` and `containers`",
+    container is not none or containers is not none, "needs `container` or `containers`"
+
+pub type Names = List<Text> where it.size > 0, "needs one or more names"
 
 pub Plan is Json { null_is_none = false }
 pub Stop is Json { null_is_none = false }
 pub Step is Json { tag = :member("action") }
+pub Removal is Json { null_is_none = false }
+
+// The containers, in the order in which they come off.
+pub fn Removal.names(self) -> Names {
+  if @container is some(name) { return [name] }
+  @containers else panic("a removal has one field or the other")
+}
 
 // What the names in a plan stand for. `tanks` is none for an aircraft without `flight`.
 pub data Catalog {
@@ -148,12 +160,19 @@ fn after(catalog: Catalog, aboard: [Stowed], action: Action) -> List<Stowed> {
       if aboard.any(stowed => stowed.name == name) { fail Obstacle.already_aboard(name) }
       aboard + [Frozen.of(Stowage { name, container, position_name, position })]
     }
-    :step(:unload(Removal { container: name })) => {
-      if not aboard.any(stowed => stowed.name == name) { fail Obstacle.not_aboard(name) }
-      aboard.filter(stowed => stowed.name != name)
-    }
+    :step(:unload(removal)) => after_unloading(aboard, removal.names())
     :step(:fuel(_)) | :takeoff | :landing(_) => copy aboard
   }
+}
+
+fn after_unloading(aboard: [Stowed], names: [Text]) -> List<Stowed> {
+  var left = copy aboard
+  for name in names {
+    if not left.any(stowed => stowed.name == name) { fail Obstacle.not_aboard(name) }
+    left = left.filter(stowed => stowed.name != name)
+  }
+
+  left
 }
 
 fn fuel_after(catalog: Catalog, fuel: Fuel, action: Action) -> Fuel {
@@ -214,18 +233,29 @@ spec fn is_possible(catalog: Catalog, aboard: [Stowed], action: Action) -> Bool 
     :step(:load(placement)) => catalog.containers.has(placement.container)
       and catalog.positions.has(placement.position)
       and every stowed in aboard { stowed.name != placement.container }
-    :step(:unload(removal)) => any stowed in aboard { stowed.name == removal.container }
+    :step(:unload(removal)) => can_take_off(aboard, removal.names())
     :step(:fuel(_)) | :takeoff | :landing(_) => true
   }
 }
 
-// The step's container has come or gone, and all the others are where they were.
+// Each is aboard, and is named only once.
+spec fn can_take_off(aboard: [Stowed], names: [Text]) -> Bool {
+  every at, name in names {
+    not names[..at].has(name) and any stowed in aboard { stowed.name == name }
+  }
+}
+
+spec fn without(aboard: [Stowed], names: [Text]) -> [Stowed] {
+  aboard.filter(stowed => not names.has(stowed.name))
+}
+
+// The step's containers have come or gone, and all the others are where they were.
 spec fn follows(catalog: Catalog, earlier: [Stowed], action: Action, later: [Stowed]) -> Bool {
   match action {
     :step(:load(placement)) => later.size == earlier.size + 1
       and later[..earlier.size] == earlier
       and is_placed(catalog, placement, later[earlier.size])
-    :step(:unload(removal)) => later == earlier.filter(stowed => stowed.name != removal.container)
+    :step(:unload(removal)) => later == without(earlier, removal.names())
     :step(:fuel(_)) | :takeoff | :landing(_) => later == earlier
   }
 }
@@ -278,7 +308,7 @@ spec fn is_aboard(done: [Action], name: Text) -> Bool {
   action = done.last() else return false
   match action {
     :step(:load(placement)) if placement.container == name => true
-    :step(:unload(removal)) if removal.container == name => false
+    :step(:unload(removal)) if removal.names().has(name) => false
     else => is_aboard(done[..done.size - 1], name)
   }
 }
@@ -289,12 +319,17 @@ spec fn is_left_by(done: [Action], aboard: [Stowed]) -> Bool {
   }
 }
 
+// Each is still aboard when its turn comes.
+spec fn can_unload(done: [Action], names: [Text]) -> Bool {
+  every at, name in names { is_aboard(done, name) and not names[..at].has(name) }
+}
+
 spec fn can_follow(catalog: Catalog, done: [Action], action: Action) -> Bool {
   match action {
     :step(:load(placement)) => catalog.containers.has(placement.container)
       and catalog.positions.has(placement.position)
       and not is_aboard(done, placement.container)
-    :step(:unload(removal)) => is_aboard(done, removal.container)
+    :step(:unload(removal)) => can_unload(done, removal.names())
     :step(:fuel(_)) | :takeoff | :landing(_) => true
   }
 }
@@ -349,8 +384,11 @@ spec fn stands_in_way(
       and not catalog.positions.has(name)
     :already_aboard(name) =>
       action is :step(:load(placement)) and placement.container == name and is_aboard(done, name)
-    :not_aboard(name) =>
-      action is :step(:unload(removal)) and removal.container == name and not is_aboard(done, name)
+    :not_aboard(name) => action is :step(:unload(removal)) and any at, named in removal.names() {
+      named == name
+        and can_unload(done, removal.names()[..at])
+        and (not is_aboard(done, name) or removal.names()[..at].has(name))
+    }
     :bad_fuel(_) | :gained_fuel(_, _) => false
   }
 }
@@ -361,10 +399,17 @@ spec fn blocks(catalog: Catalog, aboard: [Stowed], action: Action, obstacle: Obs
     :already_aboard(name) => action is :step(:load(placement))
       and placement.container == name
       and any stowed in aboard { stowed.name == name }
-    :not_aboard(name) => action is :step(:unload(removal))
-      and removal.container == name
-      and every stowed in aboard { stowed.name != name }
+    :not_aboard(name) =>
+      action is :step(:unload(removal)) and is_first_missing(aboard, removal.names(), name)
     else => stands_in_way(catalog, [], action, obstacle)
+  }
+}
+
+spec fn is_first_missing(aboard: [Stowed], names: [Text], name: Text) -> Bool {
+  any at, named in names {
+    named == name
+      and can_take_off(aboard, names[..at])
+      and (names[..at].has(name) or every stowed in aboard { stowed.name != name })
   }
 }
 

@@ -1,4 +1,6 @@
-import ./samples { container_of, fuel_of, fuel_to, load, sample_aircraft, sample_tanks, unload }
+import ./samples {
+  container_of, fuel_of, fuel_to, load, sample_aircraft, sample_tanks, unload, unload_list,
+}
 
 // Lists what's aboard at each stage, as in "A@P2 B@P4".
 fn loads_of(plan: Plan) -> List<Text> {
@@ -58,6 +60,26 @@ test "of several impossible steps, the first is named" {
     Stop { name: "DXB", steps: [unload("B")] },
   ]
   expect loads_of(Plan { stops }) fails ImpossibleStep { number: 3, obstacle: :not_aboard("A"), .. }
+}
+
+test "a list takes off just its containers, in one stage, and they may come back" {
+  steps = [load("A", "P2"), load("B", "P4"), unload_list(["B", "A"]), load("B", "P6")]
+  expect loads_of(Plan { stops: [Stop { name: "FRA", steps }] })
+    == ["", "A@P2", "A@P2 B@P4", "", "B@P6"]
+
+  partial = [load("A", "P2"), load("B", "P4"), unload_list(["A"])]
+  expect loads_of(Plan { stops: [Stop { name: "FRA", steps: partial }] }).last() == "B@P4"
+}
+
+test "of a list, the first container that isn't aboard when its turn comes is named" {
+  (names, missing): (Names, Text) =
+    each((["B", "A"], "B"), (["A", "Z", "B"], "Z"), (["A", "A", "B"], "A"), (["A", "B", "A"], "B"))
+  stops: List<Stop> = [Stop { name: "FRA", steps: [load("A", "P2"), unload_list(names)] }]
+  expect loads_of(Plan { stops }) fails ImpossibleStep {
+    number: 2,
+    obstacle: :not_aboard(name),
+    ..,
+  } and name == missing
 }
 
 test "every leg is flown, even from a stop with no steps or to one of the same name" {

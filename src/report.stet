@@ -166,7 +166,10 @@ fn step_label(number: Int, move: Move?) -> Text {
 fn describe(action: Action) -> Text {
   match action {
     :step(:load(placement)) => "load {placement.container} at {placement.position}"
-    :step(:unload(removal)) => "unload {removal.container}"
+    :step(:unload(removal)) => match removal.names() {
+      [name] => "unload {name}"
+      several => "unload {several.size} containers"
+    }
     :step(:fuel(fueling)) => "fuel to {total_kilograms(total_grams(fueling.fuel_kg))}"
     :takeoff => "takeoff"
     :landing(_) => "landing"

@@ -4,7 +4,7 @@ import ./aircraft { Aircraft, Envelope, Flight, Point, Position, Range, Tank }
 import ./cargo { Classes, Container, Dimensions, Stowage, Stowed }
 import ./fuel { FuelList }
 import ./geometry { Space, Span }
-import ./plan { Fueling, Placement, Plan, Removal, Step, Stop }
+import ./plan { Fueling, Names, Placement, Plan, Removal, Step, Stop }
 import ./segregation { Table }
 import ./units { Coordinate, FuelWeight, Weight }
 import ./verdict { Inputs }
@@ -92,6 +92,8 @@ pub fn sample_table() -> Table {
 pub fn load(container: Text, position: Text) -> Step { :load(Placement { container, position }) }
 
 pub fn unload(container: Text) -> Step { :unload(Removal { container }) }
+
+pub fn unload_list(containers: Names) -> Step { :unload(Removal { containers }) }
 
 pub fn fuel_to(fuel_kg: FuelList) -> Step { :fuel(Fueling { fuel_kg }) }
 
