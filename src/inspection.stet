@@ -4,7 +4,7 @@ import ./balance { Balance, balance_of, is_balanced, is_true_balance }
 import ./cargo { LimitBreach, Stowed, breaks_limit, is_within_limits, limit_breaches }
 import ./flight { FlightBreach, are_flight_breaches_of, flight_breaches, is_fit_to_fly }
 import ./geometry { share_room }
-import ./plan { Stage }
+import ./plan { Partway, Stage }
 import ./segregation {
   ClassPair, Conflict, Table, allows, are_listed, are_segregated, is_conflict_between,
   is_conflict_within, is_unlisted, may_share_container, speaks_for,
@@ -18,10 +18,18 @@ pub type Breach =
   | overlap(Stowed, Stowed)
   | conflict_between(Stowed, Stowed, Conflict)
 
-pub data Inspection { balance: Balance, breaches: List<Breach>, in_flight: List<FlightBreach> }
+// A point partway through a list at which the balance fails.
+pub data Upset { point: Partway, balance: Balance } where balance is not :in_range(_)
+
+pub data Inspection {
+  upsets: List<Upset>,
+  balance: Balance,
+  breaches: List<Breach>,
+  in_flight: List<FlightBreach>,
+}
 
 pub fn Inspection.passes(self) -> Bool {
-  @balance is :in_range(_) and @breaches.is_empty() and @in_flight.is_empty()
+  @upsets.is_empty() and @balance is :in_range(_) and @breaches.is_empty() and @in_flight.is_empty()
 }
 
 pub fn inspect(aircraft: Aircraft, table: Table, stage: Stage) -> Inspection {
@@ -58,10 +66,26 @@ pub fn inspect(aircraft: Aircraft, table: Table, stage: Stage) -> Inspection {
   }
 
   Inspection {
+    upsets: find_upsets(aircraft, stage),
     balance: balance_of(aircraft, stage.fuel, aboard),
     breaches,
     in_flight: flight_breaches(aircraft, stage),
   }
+}
+
+// Balance is the only rule that taking a container off can break, so it's the only one checked
+// here.
+fn find_upsets(aircraft: Aircraft, stage: Stage) -> List<Upset> {
+  claim result.is_empty() == stays_balanced(aircraft, stage)
+  claim are_upsets_of(aircraft, stage, result)
+
+  var upsets = List<Upset>()
+  for point in stage.partway {
+    balance = balance_of(aircraft, stage.fuel, point.aboard)
+    if balance is not :in_range(_) { upsets.push(Upset { point, balance }) }
+  }
+
+  upsets
 }
 
 fn own_breaches(table: Table, stowed: Stowed) -> List<Breach> {
@@ -107,8 +131,13 @@ spec fn are_first_safe(table: Table, aboard: [Stowed], count: Int) -> Bool {
   }
 }
 
+spec fn stays_balanced(aircraft: Aircraft, stage: Stage) -> Bool {
+  every point in stage.partway { is_balanced(aircraft, stage.fuel, point.aboard) }
+}
+
 pub spec fn is_safe(aircraft: Aircraft, table: Table, stage: Stage) -> Bool {
   is_balanced(aircraft, stage.fuel, stage.aboard)
+    and stays_balanced(aircraft, stage)
     and are_first_safe(table, stage.aboard, stage.aboard.size)
     and is_fit_to_fly(aircraft, stage)
 }
@@ -205,6 +234,15 @@ spec fn names_breaches_of_first(
   }
 }
 
+// Each is true, and there's one for each point that isn't balanced.
+spec fn are_upsets_of(aircraft: Aircraft, stage: Stage, upsets: [Upset]) -> Bool {
+  upsets.map(upset => upset.point)
+      == stage.partway.filter(point => not is_balanced(aircraft, stage.fuel, point.aboard))
+    and every upset in upsets {
+      is_true_balance(aircraft, stage.fuel, upset.point.aboard, upset.balance)
+    }
+}
+
 // All that it says is true, and it names each rule that a container, a pair or a state breaks.
 pub spec fn is_inspection_of(
   aircraft: Aircraft,
@@ -214,6 +252,7 @@ pub spec fn is_inspection_of(
 ) -> Bool {
   aboard = stage.aboard
   is_true_balance(aircraft, stage.fuel, aboard, inspection.balance)
+    and are_upsets_of(aircraft, stage, inspection.upsets)
     and are_flight_breaches_of(aircraft, stage, inspection.in_flight)
     and names_breaches_of_first(table, aboard, aboard.size, inspection.breaches)
     and every breach in inspection.breaches { is_breach(table, aboard, breach) }

@@ -41,7 +41,11 @@ pub type Action = step(Step) | takeoff | landing(FuelList?)
 pub data Move { stop: Text, action: Action }
 
 // A stage's number is its place in the list of stages. Stage 0 is the start, which has no move.
-pub data Stage { move: Move?, fuel: Fuel, aboard: List<Stowed> }
+pub data Stage { move: Move?, fuel: Fuel, aboard: List<Stowed>, partway: List<Partway> = [] }
+
+// A list's containers come off one at a time. This is the hold after one of them, other than the
+// last.
+pub data Partway { last_off: Text, aboard: List<Stowed> }
 
 // A step that can't be carried out leaves no stage to check.
 pub data ImpossibleStep { number: Int, move: Move?, obstacle: Obstacle }
@@ -105,7 +109,8 @@ pub fn Plan.stages(self, catalog: Catalog) -> List<Stage> {
       fail ImpossibleStep { number: at + 1, move, obstacle }
     }
 
-    stages.push(Stage { move, fuel, aboard })
+    partway = partway_through(stages[at].aboard, move.action)
+    stages.push(Stage { move, fuel, aboard, partway })
   }
 
   stages
@@ -173,6 +178,20 @@ fn after_unloading(aboard: [Stowed], names: [Text]) -> List<Stowed> {
   }
 
   left
+}
+
+fn partway_through(aboard: [Stowed], action: Action) -> List<Partway> {
+  claim are_partway(aboard, action, result)
+
+  :step(:unload(removal)) = action else return []
+  names = removal.names()
+  var points = List<Partway>()
+  for name in names[..names.size - 1] {
+    earlier: [Stowed] = if points.last() is some(point) { point.aboard } else { aboard }
+    points.push(Partway { last_off: name, aboard: earlier.filter(stowed => stowed.name != name) })
+  }
+
+  points
 }
 
 fn fuel_after(catalog: Catalog, fuel: Fuel, action: Action) -> Fuel {
@@ -260,11 +279,21 @@ spec fn follows(catalog: Catalog, earlier: [Stowed], action: Action, later: [Sto
   }
 }
 
+// There's a point after each of an unload's containers but the last, in order, and no other.
+spec fn are_partway(earlier: [Stowed], action: Action, points: [Partway]) -> Bool {
+  :step(:unload(removal)) = action else return points.is_empty()
+  names = removal.names()
+  points.size == names.size - 1 and every at, point in points {
+    point.last_off == names[at] and point.aboard == without(earlier, names[..at + 1])
+  }
+}
+
 spec fn leads_to(catalog: Catalog, earlier: Stage, move: Move, later: Stage) -> Bool {
   later.move is some(made)
     and identical(made, move)
     and is_possible(catalog, earlier.aboard, move.action)
     and follows(catalog, earlier.aboard, move.action, later.aboard)
+    and are_partway(earlier.aboard, move.action, later.partway)
 }
 
 // There's a stage for the start and one for every step, in order.
@@ -272,6 +301,7 @@ pub spec fn are_stages_of(plan: Plan, catalog: Catalog, stages: [Stage]) -> Bool
   moves = moves_of(plan, catalog)
   stages.size == moves.size + 1
     and stages[0].move is none
+    and stages[0].partway.is_empty()
     and are_placed(catalog, plan.aboard, stages[0].aboard)
     and every i in 0..moves.size { leads_to(catalog, stages[i], moves[i], stages[i + 1]) }
     and every i, stage in stages {

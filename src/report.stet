@@ -6,7 +6,7 @@ import ./balance { Balance, weigh }
 import ./cargo { LimitBreach, Stowed }
 import ./flight { FlightBreach }
 import ./fuel { FuelFault, TankFault, total_grams }
-import ./inspection { Breach, Inspection }
+import ./inspection { Breach, Inspection, Upset }
 import ./plan { Action, ImpossibleStep, Move, Stage, StrayLandingFuel }
 import ./segregation { Conflict }
 import ./units { Grams, Kilograms, Meters }
@@ -185,19 +185,27 @@ fn failures(range: Range, stage: Stage, inspection: Inspection) -> List<Failure>
   // A stage that fails always has a reason to print.
   claim result.is_empty() == inspection.passes()
 
-  // There's one for each breach, in order, then one for the balance unless it's in range, and then
-  // one for each breach in flight.
+  // There's one for each upset and then each breach, in order, then one for the balance unless it's
+  // in range, and then one for each breach in flight.
   claim result.size == count_before_flight(inspection) + inspection.in_flight.size
-  claim every at, breach in inspection.breaches { is_about_breach(result[at], breach) }
+  claim every at, upset in inspection.upsets {
+    is_about_balance(result[at], upset.point.aboard, upset.balance)
+  }
+
+  claim every at, breach in inspection.breaches {
+    is_about_breach(result[inspection.upsets.size + at], breach)
+  }
+
   claim if inspection.balance is not :in_range(_) {
-    is_about_balance(result[inspection.breaches.size], stage.aboard, inspection.balance)
+    is_about_balance(result[count_before_balance(inspection)], stage.aboard, inspection.balance)
   }
 
   claim every at, breach in inspection.in_flight {
     is_about_flight(result[count_before_flight(inspection) + at], stage.aboard, breach)
   }
 
-  var found = inspection.breaches.map(breach_failure)
+  var found = inspection.upsets.map(upset => upset_failure(range, upset))
+    + inspection.breaches.map(breach_failure)
   if balance_failure(range, stage.aboard, inspection.balance) is some(failure) {
     found.push(failure)
   }
@@ -218,6 +226,12 @@ fn balance_failure(range: Range, aboard: [Stowed], balance: Balance) -> Failure?
   }
 
   Failure { rule: "balance", containers, detail }
+}
+
+fn upset_failure(range: Range, upset: Upset) -> Failure {
+  failure =
+    balance_failure(range, upset.point.aboard, upset.balance) else panic("an upset isn't in range")
+  Failure { ..failure, detail: "{failure.detail}, once {upset.point.last_off} is off" }
 }
 
 fn flight_failure(aboard: [Stowed], breach: FlightBreach) -> Failure {
@@ -347,8 +361,12 @@ spec fn is_about_balance(failure: Failure, aboard: [Stowed], balance: Balance) -
   is_about(failure, "balance", if balance is :unknown { unweighed } else { aboard })
 }
 
+spec fn count_before_balance(inspection: Inspection) -> Int {
+  inspection.upsets.size + inspection.breaches.size
+}
+
 spec fn count_before_flight(inspection: Inspection) -> Int {
-  inspection.breaches.size + if inspection.balance is :in_range(_) { 0 } else { 1 }
+  count_before_balance(inspection) + if inspection.balance is :in_range(_) { 0 } else { 1 }
 }
 
 spec fn is_about_flight(failure: Failure, aboard: [Stowed], breach: FlightBreach) -> Bool {
