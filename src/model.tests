@@ -8,7 +8,7 @@ import ./fuel { FuelList }
 import ./geometry { Space, Span }
 import ./plan { Placement, Plan, Step, Stop }
 import ./report
-import ./samples { fuel_to, load, unload }
+import ./samples { fuel_to, load, unload, unload_list }
 import ./segregation { Table }
 import ./units { Coordinate, Distance, FuelWeight, Length, Weight }
 import ./verdict { Inputs, judge }
@@ -44,6 +44,7 @@ data World {
   start: List<Turn>,
   stops: List<List<Turn>>,
   flying: Flying?,
+  list_seed: u64? = none,  // With this, most unloads that follow one another are given as lists.
 }
 
 fn Slot.arm(self) -> Int { 2 * @x + 1 }
@@ -266,7 +267,17 @@ fn World.inputs(self, plan: Plan) -> Inputs {
 }
 
 // One stage, with the words that the table and the failures use for its step.
-data Snapshot { row: Text, step: Text, aboard: List<Turn>, fuel: Tanks, states: List<Text> = [] }
+data Snapshot {
+  row: Text,
+  step: Text,
+  aboard: List<Turn>,
+  fuel: Tanks,
+  states: List<Text> = [],
+  partway: List<Removed> = [],
+}
+
+// A crate that has come off, and what it left aboard.
+data Removed { name: Text, left: List<Turn> }
 
 fn snapshot_at(
   stop: Int,
@@ -276,6 +287,34 @@ fn snapshot_at(
   states: [Text] = [],
 ) -> Snapshot {
   Snapshot { row: "S{stop} {action}", step: "S{stop}, {action}", aboard, fuel, states }
+}
+
+// Joins runs of a stop's unloads into lists. There's a snapshot for each step.
+fn join_unloads(
+  edit rng: random.Rng,
+  stop: Int,
+  steps: [Step],
+  snapshots: [Snapshot],
+) -> List<(Step, Snapshot)> {
+  var joined = List<(Step, Snapshot)>(), run = List<Removed>()
+  for at, step in steps {
+    snapshot = snapshots[at]
+    :unload(removal) = step else {
+      joined.push((step, snapshot))
+      continue
+    }
+
+    run.push(Removed { name: removal.container else panic("it's single"), left: snapshot.aboard })
+    if steps.get(at + 1) is some(:unload(_)) and rng.below(5) > 0 { continue }
+
+    action = if run.size == 1 { "unload {run[0].name}" } else { "unload {run.size} containers" }
+    whole = snapshot_at(stop, action, snapshot.aboard, snapshot.fuel)
+    list = unload_list(run.map(removed => removed.name))
+    joined.push((list, Snapshot { ..whole, partway: run[..run.size - 1] }))
+    run.clear()
+  }
+
+  joined
 }
 
 fn World.play(self) -> (Plan, List<Snapshot>) {
@@ -293,6 +332,7 @@ fn World.play(self) -> (Plan, List<Snapshot>) {
     plan.fuel_kg = list_of(fuel)
   }
 
+  var list_rng = random.new(@list_seed else 0)
   var snapshots: List<Snapshot> = [Snapshot { row: "start", step: "start", aboard, fuel }]
   for stop, turns in @stops {
     var steps = List<Step>(), landing_fuel_kg: FuelList? = none
@@ -322,6 +362,13 @@ fn World.play(self) -> (Plan, List<Snapshot>) {
       }
     }
 
+    if @list_seed is not none {
+      singles = snapshots.split_off(snapshots.size - steps.size)
+      joined = join_unloads(edit list_rng, stop, steps, singles)
+      steps = joined.map(((step, _)) => step)
+      snapshots.append(joined.map(((_, snapshot)) => snapshot))
+    }
+
     plan.stops.push(Stop { name: "S{stop}", landing_fuel_kg, steps })
   }
 
@@ -329,11 +376,12 @@ fn World.play(self) -> (Plan, List<Snapshot>) {
 }
 
 // A report without its padding, its blank lines or the details of its failures. The states'
-// failures are kept whole, and in order.
+// failures are kept whole, and in order. Those partway through a list keep their order and ending.
 data Outline {
   rows: List<Text> = [],
   failures: Set<Text> = Set(),
   state_failures: List<Text> = [],
+  partway_failures: List<Text> = [],
   ending: List<Text> = [],
 }
 
@@ -351,7 +399,14 @@ fn World.expected(self, snapshots: [Snapshot]) -> Outline {
       outline.state_failures.push("step {number} ({snapshot.step}): {failure}")
     }
 
-    passes = failures.is_empty() and in_flight.is_empty()
+    partway = snapshot.partway.flat_map(
+      removed => @failures(removed.left, snapshot.fuel)
+        .filter(failure => failure.starts_with("balance: "))
+        .map(failure => "step {number} ({snapshot.step}): {failure}, once {removed.name} is off")
+    )
+    outline.partway_failures.extend(partway)
+
+    passes = failures.is_empty() and in_flight.is_empty() and partway.is_empty()
     if not passes { failed += 1 }
     numbers =
       @shown_weight(snapshot.aboard, snapshot.fuel) + @shown_center(snapshot.aboard, snapshot.fuel)
@@ -388,7 +443,11 @@ fn outline_of(text: Str) -> Outline {
     if line.contains(": aircraft weight: ") or line.contains(": envelope: ") {
       outline.state_failures.push(line)
     } else if line.starts_with("step ") {
-      outline.failures.add(line.split_text(": ").list()[..3].join(": "))
+      failure = line.split_text(": ").list()[..3].join(": ")
+      match line.cut_text(", once ").1 {
+        some(ending) => outline.partway_failures.push("{failure}, once {ending}")
+        none => _ = outline.failures.add(failure)
+      }
     } else {
       outline.ending.push(line)
     }
@@ -410,10 +469,15 @@ fn expect_agreement(world: World) {
   }
 }
 
+fn expect_agreement_with_and_without_lists(world: World, list_seed: u64) {
+  expect_agreement(world)
+  expect_agreement(World { ..world, list_seed })
+}
+
 // Tries the world as it is, and then with `flight`. Its limits are drawn from around the weights
 // that it may reach, which are up to about `heaviest`.
 fn expect_agreement_with_and_without_flight(world: World, seed: u64, heaviest: Int) {
-  expect_agreement(world)
+  expect_agreement_with_and_without_lists(world, seed)
 
   var rng = random.new(seed), corners = List<Corner>(), weight = 2
   for _ in 0..2 + rng.below(3) {
@@ -425,7 +489,7 @@ fn expect_agreement_with_and_without_flight(world: World, seed: u64, heaviest: I
   states: List<Text> = ["zero-fuel", "takeoff", "landing"]
   maxima = Map.of(states, state => (state, 4 + rng.below(heaviest)))
   flying = Flying { tank_arms: [rng.below(9), rng.below(9)], maxima, corners, seed }
-  expect_agreement(World { ..world, flying })
+  expect_agreement_with_and_without_lists(World { ..world, flying }, seed)
 }
 
 fn turns_of(pairs: [(Index, Index)]) -> List<Turn> {
