@@ -74,3 +74,26 @@ assert [line for line in tipped.stdout.splitlines() if line.startswith("step ")]
 # A class that's given for each of a container's packages costs no more to check than one. This takes
 # a fraction of a second, and comparing every package with every other would take hours.
 assert check(1, plan=full, packages=1000, timeout=30).stdout == check(1, plan=full).stdout
+
+# One list empties the hold. From the nose back, it ends up balanced but tips the aircraft on the way.
+def emptied(order):
+    step = {"action": "unload", "containers": [f"C{i}" for i in order]}
+    return {**full, "stops": [{"name": "LIS", "steps": [step]}]}
+
+
+outside_in = [i for pair in range(COUNT // 2) for i in (pair, COUNT - 1 - pair)]
+level = check(1, cg=455, plan=emptied(outside_in))
+assert level.returncode == 0 and level.stdout.endswith("PASS: 2 stages checked, none failed\n")
+
+nose_first = check(1, cg=455, plan=emptied(range(COUNT)))
+assert nose_first.returncode == 1
+assert f"LIS   unload {COUNT} containers  455.000  FAIL\n" in nose_first.stdout
+
+# The CG is behind 460 m when the moments about that point add up to more than 0.
+tipping = [
+    f"C{off} is off"
+    for off in range(COUNT)
+    if 5_000_000 * (455 - 460) + sum(1000 * (3 * i + 1 - 460) for i in range(off + 1, COUNT)) > 0
+]
+lines = [line for line in nose_first.stdout.splitlines() if line.startswith("step ")]
+assert tipping and [line.split(", once ")[1] for line in lines] == tipping
