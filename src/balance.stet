@@ -50,6 +50,7 @@ pub fn weigh(aircraft: Aircraft, fuel: Fuel, aboard: [Stowed]) -> Mass? {
   for at, stowed in aboard {
     invariant are_all_weighed(aboard[..at])
     invariant grams == total_weight(aircraft, fuel, aboard[..at]) and grams > 0
+    invariant grams <= fuel.grams + (at + 1) * 1_000_000_000_000  // This rules out an overflow.
     invariant moment == total_moment(aircraft, fuel, aboard[..at])
     invariant -100_000_000 * grams <= moment <= 100_000_000 * grams
 

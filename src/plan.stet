@@ -171,9 +171,19 @@ fn after(catalog: Catalog, aboard: [Stowed], action: Action) -> List<Stowed> {
 }
 
 fn after_unloading(aboard: [Stowed], names: [Text]) -> List<Stowed> {
+  claim succeeds == can_take_off(aboard, names)
+  claim if succeeds { result == without(aboard, names) }
+  claim if fails Obstacle(obstacle) {
+    obstacle is :not_aboard(missing) and is_first_missing(aboard, names, missing)
+  }
+
   var left = copy aboard
-  for name in names {
+  for at, name in names {
+    invariant can_take_off(aboard, names[..at])
+    invariant left == without(aboard, names[..at])
+
     if not left.any(stowed => stowed.name == name) { fail Obstacle.not_aboard(name) }
+    proof one_more_off(aboard, names, at)
     left = left.filter(stowed => stowed.name != name)
   }
 
@@ -186,7 +196,13 @@ fn partway_through(aboard: [Stowed], action: Action) -> List<Partway> {
   :step(:unload(removal)) = action else return []
   names = removal.names()
   var points = List<Partway>()
-  for name in names[..names.size - 1] {
+  for at, name in names[..names.size - 1] {
+    invariant points.size == at
+    invariant every i, point in points {
+      point.last_off == names[i] and point.aboard == without(aboard, names[..i + 1])
+    }
+
+    proof one_more_off(aboard, names, at)
     earlier: [Stowed] = if points.last() is some(point) { point.aboard } else { aboard }
     points.push(Partway { last_off: name, aboard: earlier.filter(stowed => stowed.name != name) })
   }
@@ -266,6 +282,14 @@ spec fn can_take_off(aboard: [Stowed], names: [Text]) -> Bool {
 
 spec fn without(aboard: [Stowed], names: [Text]) -> [Stowed] {
   aboard.filter(stowed => not names.has(stowed.name))
+}
+
+proof fn one_more_off(aboard: [Stowed], names: [Text], at: Int) {
+  require 0 <= at < names.size
+  claim without(aboard, names[..at]).filter(stowed => stowed.name != names[at])
+    == without(aboard, names[..at + 1])
+
+  if aboard.size > 0 { one_more_off(aboard[..aboard.size - 1], names, at) }
 }
 
 // The step's containers have come or gone, and all the others are where they were.
