@@ -4,7 +4,7 @@ import ./balance { Balance, balance_of, is_balanced, is_true_balance }
 import ./cargo { LimitBreach, Stowed, breaks_limit, is_within_limits, limit_breaches }
 import ./flight { FlightBreach, are_flight_breaches_of, flight_breaches, is_fit_to_fly }
 import ./geometry { share_room }
-import ./plan { Partway, Stage }
+import ./plan { Partway, Stage, without }
 import ./segregation {
   ClassPair, Conflict, Table, allows, are_listed, are_segregated, is_conflict_between,
   is_conflict_within, is_unlisted, may_share_container, speaks_for,
@@ -140,6 +140,22 @@ pub spec fn is_safe(aircraft: Aircraft, table: Table, stage: Stage) -> Bool {
     and stays_balanced(aircraft, stage)
     and are_first_safe(table, stage.aboard, stage.aboard.size)
     and is_fit_to_fly(aircraft, stage)
+}
+
+// With these containers off, what's left of the stage's load breaks no rule.
+pub spec fn is_safe_without(aircraft: Aircraft, table: Table, stage: Stage, names: [Text]) -> Bool {
+  left = without(stage.aboard, names)
+  is_balanced(aircraft, stage.fuel, left) and are_first_safe(table, left, left.size)
+}
+
+// This is why only the balance has to be checked partway through a list.
+pub proof fn unloading_breaks_only_balance(table: Table, aboard: [Stowed], names: [Text]) {
+  require are_first_safe(table, aboard, aboard.size)
+  claim are_first_safe(table, without(aboard, names), without(aboard, names).size)
+
+  if aboard.size > 0 {
+    unloading_breaks_only_balance(table, aboard[..aboard.size - 1], names)
+  }
 }
 
 spec fn is_own_breach(table: Table, stowed: Stowed, breach: Breach) -> Bool {

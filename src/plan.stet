@@ -25,6 +25,10 @@ pub Removal is Json { null_is_none = false }
 
 // The containers, in the order in which they come off.
 pub fn Removal.names(self) -> Names {
+  // Other claims use this too, so it has its own.
+  claim if @container is some(only) { result == [only] }
+  claim if @containers is some(listed) { result == listed }
+
   if @container is some(name) { return [name] }
   @containers else panic("a removal has one field or the other")
 }
@@ -280,7 +284,7 @@ spec fn can_take_off(aboard: [Stowed], names: [Text]) -> Bool {
   }
 }
 
-spec fn without(aboard: [Stowed], names: [Text]) -> [Stowed] {
+pub spec fn without(aboard: [Stowed], names: [Text]) -> [Stowed] {
   aboard.filter(stowed => not names.has(stowed.name))
 }
 

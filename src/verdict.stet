@@ -2,10 +2,12 @@
 import ./aircraft { Aircraft }
 import ./balance { total_weight }
 import ./cargo { Container }
-import ./inspection { Inspection, inspect, is_inspection_of, is_safe }
+import ./inspection {
+  Inspection, inspect, is_inspection_of, is_safe, is_safe_without, unloading_breaks_only_balance,
+}
 import ./plan {
   Catalog, ImpossibleStep, Plan, Stage, StrayLandingFuel, are_stages_of, can_be_carried_out,
-  has_leg, has_stray_fuel, no_leg_is_skipped, is_first_impossible,
+  has_leg, has_stray_fuel, no_leg_is_skipped, is_first_impossible, without,
 }
 import ./segregation { Table }
 
@@ -87,6 +89,22 @@ pub fn judge(inputs: Inputs) -> Verdict {
     }
   }
 
+  // A list hides nothing: in a plan that passes, no rule is broken as any container comes off.
+  claim if succeeds and result.passes() {
+    every number in 1..result.stages.size {
+      unloads_safely(inputs, result.stages[number - 1], result.stages[number])
+    }
+  }
+
+  // An unload leaves the fuel as it was.
+  claim if succeeds {
+    every number in 1..result.stages.size {
+      if result.stages[number].move?.action is some(:step(:unload(_))) {
+        result.stages[number].fuel == result.stages[number - 1].fuel
+      }
+    }
+  }
+
   stages = inputs.plan.stages(inputs.catalog())
   prove every stop in 1..inputs.plan.stops.size {
     if inputs.aircraft.flight is not none { has_leg(inputs.plan, inputs.catalog(), stages, stop) }
@@ -94,6 +112,48 @@ pub fn judge(inputs: Inputs) -> Verdict {
     no_leg_is_skipped(inputs.plan, inputs.catalog(), stages, stop)
   }
 
+  prove every number in 1..stages.size {
+    if is_safe(inputs.aircraft, inputs.table, stages[number - 1])
+        and is_safe(inputs.aircraft, inputs.table, stages[number]) {
+      unloads_safely(inputs, stages[number - 1], stages[number])
+    }
+  } by {
+    no_list_hides_a_failure(inputs, stages, number)
+  }
+
   inspections = stages.map(stage => inspect(inputs.aircraft, inputs.table, stage))
   Verdict { stages, inspections }
+}
+
+// What follows is for claims.
+
+// This goes by the step's own names, and not by the points that the stage has.
+spec fn unloads_safely(inputs: Inputs, earlier: Stage, later: Stage) -> Bool {
+  some(:step(:unload(removal))) = later.move?.action else return true
+  names = removal.names()
+  every count in 1..=names.size {
+    is_safe_without(inputs.aircraft, inputs.table, earlier, names[..count])
+  }
+}
+
+proof fn no_list_hides_a_failure(inputs: Inputs, stages: [Stage], number: Int) {
+  require are_stages_of(inputs.plan, inputs.catalog(), stages),
+    1 <= number < stages.size,
+    is_safe(inputs.aircraft, inputs.table, stages[number - 1]),
+    is_safe(inputs.aircraft, inputs.table, stages[number])
+  claim unloads_safely(inputs, stages[number - 1], stages[number])
+
+  if stages[number].move?.action is some(:step(:unload(removal))) {
+    names = removal.names()
+    prove stages[number].fuel == stages[number - 1].fuel
+    prove every count in 1..=names.size {
+      is_safe_without(inputs.aircraft, inputs.table, stages[number - 1], names[..count])
+    } by {
+      unloading_breaks_only_balance(inputs.table, stages[number - 1].aboard, names[..count])
+      prove if count < names.size {
+        stages[number].partway[count - 1].aboard
+          == without(stages[number - 1].aboard, names[..count])
+      }
+    }
+  }
 }
