@@ -201,7 +201,6 @@ fn partway_through(aboard: [Stowed], action: Action) -> List<Partway> {
   names = removal.names()
   var points = List<Partway>()
   for at, name in names[..names.size - 1] {
-    invariant points.size == at
     invariant every i, point in points {
       point.last_off == names[i] and point.aboard == without(aboard, names[..i + 1])
     }
