@@ -52,14 +52,14 @@ From any datum you like, x runs toward the tail, y across and z up.
 | Segregation | `separation_m` | A row for each class, with its distance from other classes and from itself. A pair may be in either row. Write 0 for a pair that's safe together |
 | Containers | each name | Its `weight_kg`, its `size_m` (`length` along x, `width`, `height`) and its `classes`, which is `[]` for ordinary cargo |
 | Plan | `aboard` | Optional: each `container` that's aboard at the start, and its `position` |
-| | `stops` | Each has a `name` and `steps`. A step's `action` is `load`, with a `container` and a `position`, or `unload`, with a `container` |
+| | `stops` | Each has a `name` and `steps`. A step's `action` is `load`, with a `container` and a `position`, or `unload`, with a `container` or [a list of `containers`](#unloading-a-list) |
 
 ## The rules
 A value that's exactly at its limit passes.
 
 | Rule | A stage fails if |
 |-|-|
-| balance | the CG of the aircraft, its fuel and its cargo is out of range, or can't be found |
+| balance | the CG of the aircraft, its fuel and its cargo is out of range, or can't be found. That includes partway through a list |
 | missing weight | a container aboard has no weight |
 | weight limit | a container is heavier than its position allows |
 | size limit | a container is longer, wider or higher than its position's box |
@@ -69,6 +69,28 @@ A value that's exactly at its limit passes.
 
 Distance is the shortest straight line between the two positions' boxes, so it holds wherever the
 goods lie inside them. [NOTES.md](NOTES.md) has the finer points.
+
+## Unloading a list
+In place of `container`, an unload may give `containers`: one or more names, in the order in which
+they come off. It works with `flight` and without. A load still takes one container.
+
+    {"action": "unload", "containers": ["MAIL", "BLEACH", "PAINT"]}
+
+The list is one step, one row and one stage. It reads `unload 3 containers`, or `unload MAIL` if it has
+just one name. The row shows the weight and the CG once the last container is off.
+
+**The order matters.** The balance is also checked as each container comes off, so a plan passes with
+a list just if it would with a step for each. A row can say FAIL beside a CG that's in range, and then
+its failure line says when the aircraft was out of balance. With that list at LIS in `plan.json`:
+
+```text
+   4  LIS   unload 3 containers  19.122  FAIL
+
+step 4 (LIS, unload 3 containers): balance: PARTS at 42, PAINT at 41: CG 19.251 m is behind the aft limit, 19.2 m, once BLEACH is off
+```
+
+There's no verdict if a listed container isn't aboard when its turn comes, as when it's listed twice.
+Nor is there if the list is empty or null, or an unload gives both fields or neither.
 
 ## Flights
 An aircraft's `flight` needs all of its fields here. Without `flight`, the plan can't give any fuel.
@@ -99,10 +121,13 @@ Proved for all inputs, from the files' values once they're read:
 - A plan gets a verdict unless one of its steps is impossible, its fuel is refused as above, or a
   stop that has no landing gives landing fuel. The reason that's given is true. A step that's picked
   is the first impossible one, and a list that doesn't fit the tanks is given with each tank at fault.
+  Of a list of containers, the one that's picked is the first that isn't aboard when its turn comes.
 - The stages are the start and the state after each step, in order. With `flight`, every two
   successive stops also have a takeoff and a landing between them, and without it none do. Each stage
   holds exactly the containers that the plan has put there, and the fuel in the last list that it
   gave, which names every tank.
+- An unload takes off just the containers that it names, and leaves the others and the fuel as they
+  were. In a plan that passes, no rule is broken as any container of a list comes off.
 - A stage passes exactly when it breaks none of the rules above, and the plan passes exactly when
   every stage does. That includes the rules for a takeoff's and a landing's states. Rounding never
   changes that.
@@ -118,7 +143,8 @@ Proved for all inputs, from the files' values once they're read:
   found is false. Containers that are too close are found with their strictest separation. The CG
   that's found is less than a millimeter from the true one, and on the same side of each limit of
   `cg_range_m`. A state's failure has its exact weight, and its CG and limit are rounded apart, each
-  by less than a millimeter. With an unweighed container aboard, the states have no findings.
+  by less than a millimeter. With an unweighed container aboard, the states have no findings. Partway
+  through a list only the balance has findings: one for each point at which it fails, in order.
 - Each finding is passed on to be worded as one line of the report, with its step, its rule and its
   containers. The report is the table of stages, those lines and an ending, with nothing left out.
   Its summary says PASS only if the plan passes.
@@ -136,13 +162,15 @@ The proofs rely on the claims of Stet's own libraries. They stop at these jobs, 
 - Wording: the text of each failure's line, the table of stages, the list of containers that are
   never aboard, the summary's counts and the error messages. The report is compared with an
   independent model's, on generated plans with a starting load, several stops and up to 32
-  containers, with `flight` and without. That covers the weights in the table and the states' lines,
-  whole and in order. It leaves out the detail that ends the other lines, which has example tests.
+  containers, with and without `flight` and lists. That covers the weights in the table, the states'
+  lines, whole and in order, and which container has just come off partway through a list. It leaves
+  out the rest of the detail that ends the other lines, which has example tests.
 - That no failure is reported twice at one step, which is tested on the same generated plans.
 
 Checked at run time, as each file is read: the range of each number, that a span or a CG range isn't
 backward, that a position's arm is inside it, that the envelope has two or more points in rising
-weight, and that each class in the table has a row.
+weight, that each class in the table has a row, and that an unload gives either one container or a
+list that isn't empty.
 
-The scripts in [test/](test) run the built program on a hold of 300 containers, on a trip of 2,000
-legs, and with outputs that can't take its report.
+The scripts in [test/](test) run the built program on a hold of 300 containers, on a list that empties
+it, on a trip of 2,000 legs, and with outputs that can't take its report.
