@@ -117,55 +117,68 @@ landing checks one, `landing`. The table gains the whole aircraft's weight, roun
 | envelope | its weight is beyond the envelope's ends, or else its CG is outside the limits at that weight |
 
 ## What's proved, and what's tested
-Proved for all inputs, from the files' values once they're read:
-- A plan gets a verdict unless one of its steps is impossible, its fuel is refused as above, or a
-  stop that has no landing gives landing fuel. The reason that's given is true. A step that's picked
-  is the first impossible one, and a list that doesn't fit the tanks is given with each tank at fault.
-  Of a list of containers, the one that's picked is the first that isn't aboard when its turn comes.
-- The stages are the start and the state after each step, in order. With `flight`, every two
-  successive stops also have a takeoff and a landing between them, and without it none do. Each stage
-  holds exactly the containers that the plan has put there, and the fuel in the last list that it
-  gave, which names every tank.
-- An unload takes off just the containers that it names, and leaves the others and the fuel as they
-  were. In a plan that passes, no rule is broken as any container of a list comes off.
-- A stage passes exactly when it breaks none of the rules above, and the plan passes exactly when
-  every stage does. That includes the rules for a takeoff's and a landing's states. Rounding never
-  changes that.
-- No plan passes with a takeoff or a landing that's over a maximum weight. A CG that two neighboring
-  points of the envelope both allow is allowed between them, and one that's past the same limit of
-  both isn't.
-- No plan passes with a missing weight or an unlisted class aboard at any stage.
-- A container holds each of its classes once, and dropping the repeats loses none of them.
-- An aircraft that's called balanced wouldn't tip backward on a pivot at its aft limit, or forward
-  on one at its forward limit.
-- When two boxes are far enough apart, so is every point of one from every point of the other.
-- Every rule that a stage breaks is found, with the containers that break it, and nothing that's
-  found is false. Containers that are too close are found with their strictest separation. The CG
-  that's found is less than a millimeter from the true one, and on the same side of each limit of
-  `cg_range_m`. A state's failure has its exact weight, and its CG and limit are rounded apart, each
-  by less than a millimeter. With an unweighed container aboard, the states have no findings. Partway
-  through a list only the balance has findings: one for each point at which it fails, in order.
-- Each finding is passed on to be worded as one line of the report, with its step, its rule and its
-  containers. The report is the table of stages, those lines and an ending, with nothing left out.
-  Its summary says PASS only if the plan passes.
+The proofs cover the checking and the exit code, for all inputs. **Reading the files and writing the
+report's text are only tested,** so each rule below is about the values once they've been read, and
+before they're put into words. The proofs also rely on the claims of Stet's own libraries.
 
-Proved of the command, when its command line names four files and doesn't ask for help:
-- What's judged is just what the JSON reader returned for the four named files.
-- It exits with 0 or 1 only after it has printed the whole report, and with 0 only if the plan
-  passes. It exits with 2 exactly when a file can't be read or is refused, a step is impossible, the
-  plan's fuel is refused, or the report can't be written.
-- No contents of the files make it crash, unless memory runs out.
+Proved of the stages:
+- They're the start and the state after each step, in order. With `flight` there's also a takeoff and
+  a landing between each stop and the next, and without it there are none.
+- Each holds exactly the containers that the plan has put there, and the fuel that the plan last gave,
+  for every tank.
+- An unload takes off just the containers that it names. The others, and the fuel, stay as they were.
+- A plan gets a verdict unless a step is impossible, its fuel is refused as above, or it gives landing
+  fuel where there's no landing.
+- A plan that gets no verdict is refused for a true reason. Of several impossible steps, the first is
+  blamed. In a list, it's the first container that isn't aboard when its turn comes. For fuel that
+  doesn't fit the tanks, it's every tank at fault.
 
-The proofs rely on the claims of Stet's own libraries. They stop at these jobs, which are only tested:
-- Reading the command line, and turning JSON into values. That includes which fields are needed, and
-  which are refused.
-- Wording: the text of each failure's line, the table of stages, the list of containers that are
-  never aboard, the summary's counts and the error messages. The report is compared with an
-  independent model's, on generated plans with a starting load, several stops and up to 32
-  containers, with and without `flight` and lists. That covers the weights in the table, the states'
-  lines, whole and in order, and which container has just come off partway through a list. It leaves
-  out the rest of the detail that ends the other lines, which has example tests.
-- That no failure is reported twice at one step, which is tested on the same generated plans.
+Proved of the verdict:
+- A plan passes exactly when every stage does, and a stage passes exactly when it breaks none of the
+  rules above, including those for flights. Rounding never changes that.
+- No plan passes with a missing weight or an unlisted class aboard, or with a takeoff or a landing
+  over a maximum weight.
+- In a plan that passes, no rule is broken partway through a list.
+- A balanced aircraft wouldn't tip backward on a pivot at its aft limit, or forward on one at its
+  forward limit.
+- Between two neighboring points, the envelope allows any CG that both allow, and none that's ahead of
+  both or behind both.
+- When two positions are far enough apart, so are the goods in them, wherever they lie.
+
+Proved of the failures:
+- Every rule that a stage breaks is found, with the containers that break it, and no failure is false.
+  There's one exception: with an unweighed container aboard, the stage fails without a check of
+  `aircraft weight` or `envelope`.
+- Containers that are too close fail by their strictest separation.
+- A list has a failure for each point partway through it at which the balance fails, in order. Other
+  rules aren't reported partway.
+- A stage's CG is right to within a millimeter, and is never rounded across a limit of `cg_range_m`. A
+  takeoff's or a landing's failure has the exact weight. Its CG and limit are each right to within a
+  millimeter, and are rounded away from each other.
+- Every failure is handed to the report, with its step, its rule and its containers. The summary says
+  PASS only if the plan passes.
+
+Proved of the command, when it's given four files and isn't asked for help:
+- It judges just what was read from those four files.
+- It exits with 0 if the plan passes and 1 if it fails, and only after printing the whole report.
+- It exits with 2 exactly when a file can't be read or is refused, the plan gets no verdict, or the
+  report can't be written.
+- Nothing in the files makes it crash, unless memory runs out.
+
+Only tested:
+- **Reading** the command line and the JSON. That includes which fields are needed or refused, and
+  that a container gets all the classes in its file. One part is proved: dropping a repeated class
+  loses no other.
+- **All that's printed, numbers and names included:** the table with its weights, CGs and `ok` or
+  `FAIL`, each failure's line, the containers that are never aboard, the summary's counts and the
+  error messages.
+- That no failure is reported twice at one step.
+
+The tests compare the report with an independent model's, on generated plans of up to 32 containers
+over several stops, with and without `flight` and lists. They compare the table, the summary, and each
+failure's step, rule and containers. They also compare the whole of an `aircraft weight` or `envelope`
+line, and which container has just come off partway through a list. The other lines' details only have
+example tests.
 
 Checked at run time, as each file is read: the range of each number, that a span or a CG range isn't
 backward, that a position's arm is inside it, that the envelope has two or more points in rising
