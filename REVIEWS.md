@@ -46,3 +46,38 @@ in example/. Each of 1 to 6 exits with 0.
 
 On the open question in NOTES.md: keep the check partway through a list. Without it, README.md's own
 list would pass, though it takes the CG 5 cm behind the aft limit.
+
+## 2027-01-06, a second look, where the first didn't (22981fd)
+**No bug found.**
+
+Tried on the built program:
+- 20,000 random plans, 6,458 of which can't be carried out: unknown names, bad lists, bad or stray
+  fuel, and several faults at once. Each of those got just the message that a separate model gave.
+- Rules 10 and 12 of NOTES.md, against builds from before flights (57b4673) and before lists (39bb2d6).
+  Of those plans, the 6,630 with a verdict and no list got the same report, byte for byte, from each
+  build that could take them.
+- The reading, against a separate strict reader: 8,463 changes that drop, retype, rename or repeat each
+  field of each file, and 90,000 random changes to bytes and numbers. No bad file was accepted, and no
+  value was misread. The only difference is that a number in quotes can't have an exponent
+  (`"1.05e3"`), which exits with 2. In 2,062 more mistakes, the message had the right line and field.
+- Wrong command lines, odd file names, other locales, signals at any point in a run, a terminal, a
+  socket, a nonblocking pipe and a limit on file size. It never exited with 0 or 1 short of a whole report.
+- Names that are empty, wide, right-to-left or like the report's own text.
+
+### For the owner to decide
+These add to the seven above, and break no written rule. The inputs are changes to the files in
+example/. Each exits with 0.
+
+8. **No weight limit holds on the ground.** In flight-plan.json, fuel to WING 8000 and CENTER 4000 just
+   before FRA's own fuel step. That row says `ok` at 51,611 kg, which is over every maximum in the file
+   and beyond the envelope, and the plan passes. "What isn't checked" doesn't mention this. Should an
+   aircraft have a maximum ramp weight?
+9. **A class with an empty row counts as listed.** Add `"1.1": {}` to the table, give MAIL that class,
+   and have only MAIL aboard. It passes, though the table says nothing about the class, and with no row
+   it would fail. A pair with no entry still fails. Should a row that was never filled in count?
+10. **Already decided in NOTES.md, and still so.** plan.json passes with every position moved to between
+    10 and 12.5 m off to one side. PAINT goes into 42 and out again while PARTS is in 41.
+11. **Time grows with the cube of the hold, and the square of each container's classes.** Real sizes are
+    fine: filling and emptying a hold of 58 ten times takes 1 s with 3 classes in each container, and
+    4 s with 6. But it takes 31 s with 20, and filling and emptying a hold of 1,000 once, with one class
+    in each, takes 58 s. It matters only if planners list single packages as containers.
