@@ -385,7 +385,7 @@ data Outline {
   ending: List<Text> = [],
 }
 
-fn World.expected(self, snapshots: [Snapshot]) -> Outline {
+fn World.expected(self, plan: Plan, snapshots: [Snapshot]) -> Outline {
   var outline = Outline {}, failed = 0
   for number, snapshot in snapshots {
     failures = @failures(snapshot.aboard, snapshot.fuel)
@@ -424,6 +424,14 @@ fn World.expected(self, snapshots: [Snapshot]) -> Outline {
     outline.ending.push("Never aboard, so not checked: {left_out.join(", ")}")
   }
 
+  may_fly_on = plan.stops.size < 2
+    or plan.stops[plan.stops.size - 1].steps.any(step => step is :load(_) | :fuel(_))
+  if @flying is not none and may_fly_on {
+    outline.ending.push(
+      "No takeoff checked after step {outline.rows.size - 1}: the plan has no stop to land at"
+    )
+  }
+
   checked = "{snapshots.size.with_noun("stage")} checked"
   outline.ending.push(
     if failed == 0 {
@@ -460,7 +468,7 @@ fn expect_agreement(world: World) {
   (plan, snapshots) = world.play()
   inputs = world.inputs(plan)
   text = report.write(inputs, judge(inputs))
-  expect outline_of(text) == world.expected(snapshots)
+  expect outline_of(text) == world.expected(plan, snapshots)
 
   // Nothing is said twice, which an outline's set of failures wouldn't show.
   var said = Set<Str>()

@@ -132,6 +132,11 @@ fn center(balance: Balance) -> Text {
 fn ending(inputs: Inputs, verdict: Verdict) -> Text {
   claim result.ends_with(line(summary(verdict)))
 
+  // With `flight`, only a plan that ends by landing and unloading gets its summary with no warning.
+  claim if inputs.aircraft.flight is not none and not lands_and_then_only_unloads(verdict.stages) {
+    result.ends_with(line(takeoff_warning(verdict)) + line(summary(verdict)))
+  }
+
   var text = if verdict.passes() { "" } else { "\n" }
   left_out = never_aboard(inputs, verdict)
   if not left_out.is_empty() {
@@ -139,6 +144,10 @@ fn ending(inputs: Inputs, verdict: Verdict) -> Text {
   }
 
   text + line(summary(verdict))
+}
+
+fn takeoff_warning(verdict: Verdict) -> Text {
+  "No takeoff checked after step {verdict.stages.size - 1}: the plan has no stop to land at"
 }
 
 fn summary(verdict: Verdict) -> Text {
@@ -326,6 +335,14 @@ fn dimensions(sides: [Meters]) -> Text {
 }
 
 // What follows is for claims.
+
+spec fn lands_and_then_only_unloads(stages: [Stage]) -> Bool {
+  any landed, stage in stages {
+    stage.move?.action is some(:landing(_)) and every later in landed + 1..stages.size {
+      stages[later].move?.action is some(:step(:unload(_)))
+    }
+  }
+}
 
 spec fn lines_for(number: Size, move: Move?, found: [Failure]) -> [u8] {
   found.flat_map(failure => failure_line(number, move, failure).bytes)
