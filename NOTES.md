@@ -24,7 +24,10 @@
 10. Without `flight`, a plan gets the report that it got before flights were checked.
 11. After an unload, just the containers that it names have gone. The others, and the fuel, are as
     they were.
-12. A plan with no list of containers gets the report that it got before an unload could give one.
+12. A plan with no list of containers gets the report that it got before an unload could give one,
+    except for the warning of rule 13.
+13. With `flight`, a report warns of an unchecked takeoff, unless the plan ends with a landing and
+    then only unloads.
 
 ## Other rules
 Decided by the owner:

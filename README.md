@@ -33,7 +33,8 @@ For a trip with fuel, run:
 - **The CG between takeoff and landing.** Burning or moving fuel may take it outside the limits on
   the way, though both ends pass.
 - **A last flight with no stop to land at.** Only the legs between stops are checked, so end the plan
-  with that stop, even if it has no steps.
+  with that stop, even if it has no steps. The report [warns of this](#an-unchecked-takeoff), but not
+  if the plan ends by landing and then only unloading.
 - **Doors, side-to-side balance, forgotten containers and implausibly small weights never fail a
   plan.** A container may be loaded past one that blocks it, and a load may be all on one side. One
   that's never aboard is only listed, and one that's left aboard gets no remark. `1.500` is 1.5 kg.
@@ -115,6 +116,19 @@ landing checks one, `landing`. The table gains the whole aircraft's weight, roun
 |-|-|
 | aircraft weight | it's heavier than its own maximum |
 | envelope | its weight is beyond the envelope's ends, or else its CG is outside the limits at that weight |
+
+### An unchecked takeoff
+A plan can't say whether the aircraft flies on. So with `flight`, if the plan has fewer than two stops,
+or its last stop has a load or a fuel step, this line comes just above the summary:
+
+    No takeoff checked after step 4: the plan has no stop to land at
+
+The number is the table's last. The line is there whether the plan passes or fails, and changes neither
+the verdict nor the exit code.
+
+**No warning doesn't mean that the next takeoff is safe.** If the aircraft lands, at most unloads, and
+then flies on with the fuel that it has left, that takeoff is neither checked nor warned of. Add the
+stop that it flies to.
 
 ## What's proved, and what's tested
 The proofs cover the checking and the exit code, for all inputs. **Reading the files and writing the

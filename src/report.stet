@@ -143,7 +143,20 @@ fn ending(inputs: Inputs, verdict: Verdict) -> Text {
     text.add(line("Never aboard, so not checked: {left_out.join(", ")}"))
   }
 
+  if inputs.aircraft.flight is not none and may_fly_on(verdict.stages) {
+    text.add(line(takeoff_warning(verdict)))
+  }
+
   text + line(summary(verdict))
+}
+
+// A plan can't say whether the aircraft flies on, so this goes by the last thing that it does other
+// than unload.
+fn may_fly_on(stages: [Stage]) -> Bool {
+  claim result == not lands_and_then_only_unloads(stages)
+
+  latest = stages.last_where(stage => stage.move?.action is not some(:step(:unload(_))))
+  latest?.move?.action is not some(:landing(_))
 }
 
 fn takeoff_warning(verdict: Verdict) -> Text {

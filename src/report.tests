@@ -1,6 +1,6 @@
 import ./cargo { Container, Dimensions }
 import ./fuel { FuelList }
-import ./plan { Names, Placement, Stop }
+import ./plan { Names, Placement, Step, Stop }
 import ./samples {
   container_of, flight_inputs, fuel_of, fuel_to, load, sample_inputs, unload, unload_list,
 }
@@ -161,6 +161,28 @@ fn leg(cargo: Weight?, takeoff: FuelList, landing: FuelList) -> Inputs {
 
 fn failures_in(inputs: Inputs) -> List<Text> {
   report_on(inputs).lines().filter_map(text => text.strip_prefix("step ").map(rest => "{rest}"))
+}
+
+fn is_warned(inputs: Inputs) -> Bool { report_on(inputs).contains("\nNo takeoff checked after ") }
+
+test "any load or fuel step at the last stop brings the warning, even if it's undone" {
+  (steps, is_due): (List<Step>, Bool) = each(
+    ([], false),
+    ([unload("A")], false),
+    ([unload_list(["A"])], false),
+    ([fuel_to(fuel_of(0, 0)), unload("A")], true),
+    ([unload("A"), load("A", "P20"), unload("A")], true),
+  )
+  var inputs = leg(1, fuel_of(0, 0), fuel_of(0, 0))
+  inputs.plan.stops[1].steps = steps
+  expect is_warned(inputs) == is_due
+}
+
+test "a plan with fewer than two stops is warned, even if it only unloads" {
+  var inputs = leg(1, fuel_of(0, 0), fuel_of(0, 0))
+  inputs.plan.stops[0].steps = [unload("A")]
+  inputs.plan.stops.truncate(each(0, 1))
+  expect is_warned(inputs)
 }
 
 // The containers are aboard at the start, and some come off in one list.

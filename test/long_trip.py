@@ -48,7 +48,10 @@ def check(tank_kg, fuel_kg, max_takeoff_kg):
 # Every takeoff is at the envelope's last point, and every landing at its first.
 safe = check(1000, 1000, 101_000)
 assert (safe.returncode, safe.stderr) == (0, ""), safe.stderr
-assert safe.stdout.endswith(f"PASS: {3 * LEGS + 1:,} stages checked, none failed\n")
+assert safe.stdout.endswith(
+    f"\nNo takeoff checked after step {3 * LEGS}: the plan has no stop to land at\n"
+    f"PASS: {3 * LEGS + 1:,} stages checked, none failed\n"
+)
 
 # The tanks together hold more than any one weight in a file may be.
 heavy = check(10**9, 10**9, 10**9)
