@@ -410,3 +410,43 @@ test "a fuel step is checked only at its end, and a plan that fails is warned to
     expect run_plan(plan) == CommandResult { exit_code: 1, stdout }
   })
 }
+
+// Runs the example's trip, with full tanks just before FRA's own fuel step.
+fn run_overfueled() -> CommandResult {
+  fueling = `{"action": "fuel", "fuel_kg": {"WING": 8000, "CENTER": 2000}}`
+  run_edited("plan", fueling, "{fueling.replace("2000", "4000")}, {fueling}")
+}
+
+fn overfueled_table(result: Str) -> Text {
+  """
+    Step  Stop  Action             Weight (kg)  CG (m)  Result
+       0        start                    38550  18.698  ok
+       1  FRA   load PARTS at 42         39650  18.945  ok
+       2  FRA   load PAINT at 41         40471  19.088  ok
+       3  FRA   load BLEACH at 12        41111  18.943  ok
+       4  FRA   fuel to 12000 kg         51611  18.814  {result}
+       5  FRA   fuel to 10000 kg         49611  18.866  ok
+       6  FRA   takeoff                  49611  18.866  ok
+       7  LIS   landing                  42811  18.938  ok
+       8  LIS   unload PAINT             41990  18.800  ok
+       9  LIS   unload BLEACH            41350  18.939  ok
+      10  LIS   fuel to 6500 kg          44650  18.929  ok
+      11  LIS   takeoff                  44650  18.929  ok
+      12  FNC   landing                  40550  18.942  ok
+      13  FNC   unload PARTS             39450  18.700  ok
+
+    """
+}
+
+test "too much weight on the ground fails, even if it's drained before takeoff" with scenarios {
+  stdout = overfueled_table("FAIL") + """
+
+    step 4 (FRA, fuel to 12000 kg): aircraft weight: MAIL at 11, PARTS at 42, PAINT at 41, BLEACH at 12: ramp weight 51610.5 kg is over the limit, 50000 kg
+
+    FAIL: 14 stages checked, 1 failed
+
+    """
+  with_flight_example(() => {
+    expect run_overfueled() == CommandResult { exit_code: 1, stdout }
+  })
+}
