@@ -160,17 +160,18 @@ fn meters(millimeters: Int) -> Text { "{F64(millimeters) / 1000.0} m" }
 
 // A state's failures, in order, each with its detail.
 fn World.state_failures(self, state: Str, aboard: [Turn], fuel: Tanks) -> List<Text> {
-  flying = @flying else panic("only an aircraft that flies has states")
+  flying = @flying else return []
   if aboard.any(turn => @crates[turn.crate].weight is none) { return [] }
   arms = @arms(aboard, if state == "zero-fuel" { [0, 0] } else { fuel })
   weight = arms.size
   about = "{label(aboard)}: {state}"
   var found = List<Text>()
-  if weight > flying.maxima[state] {
-    found.push(
-      "aircraft weight: {about} weight {weight} kg is over the limit, {flying.maxima[state]} kg"
-    )
+  maximum = flying.maxima[if state == "ramp" { "takeoff" } else { state }]
+  if weight > maximum {
+    found.push("aircraft weight: {about} weight {weight} kg is over the limit, {maximum} kg")
   }
+
+  if state == "ramp" { return found }
 
   low = flying.corners.last_where(corner => corner.weight <= weight)
   high = flying.corners.first_where(corner => corner.weight >= weight)
@@ -272,7 +273,7 @@ data Snapshot {
   step: Text,
   aboard: List<Turn>,
   fuel: Tanks,
-  states: List<Text> = [],
+  states: List<Text> = ["ramp"],
   partway: List<Removed> = [],
 }
 
@@ -284,7 +285,7 @@ fn snapshot_at(
   action: Str,
   aboard: [Turn],
   fuel: Tanks,
-  states: [Text] = [],
+  states: [Text] = ["ramp"],
 ) -> Snapshot {
   Snapshot { row: "S{stop} {action}", step: "S{stop}, {action}", aboard, fuel, states }
 }

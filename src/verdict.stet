@@ -89,6 +89,15 @@ pub fn judge(inputs: Inputs) -> Verdict {
     }
   }
 
+  // Nor if it's too heavy on the ground, at the start or after any step.
+  claim if succeeds and result.passes() and inputs.aircraft.flight is some(flight) {
+    every stage in result.stages {
+      if stage.move?.action is none | some(:step(_)) {
+        total_weight(inputs.aircraft, stage.fuel, stage.aboard) <= flight.max_takeoff_kg.units
+      }
+    }
+  }
+
   // A list hides nothing: in a plan that passes, no rule is broken as any container comes off.
   claim if succeeds and result.passes() {
     every number in 1..result.stages.size {
