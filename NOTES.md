@@ -25,9 +25,11 @@
 11. After an unload, just the containers that it names have gone. The others, and the fuel, are as
     they were.
 12. A plan with no list of containers gets the report that it got before an unload could give one,
-    except for the warning of rule 13.
+    except for the warning of rule 13 and the failures of rule 14.
 13. With `flight`, a report warns of an unchecked takeoff, unless the plan ends with a landing and
     then only unloads.
+14. With `flight`, no plan passes if the aircraft is over its ramp limit at the start or after any
+    step on the ground, by however little.
 
 ## Other rules
 Decided by the owner:
@@ -49,7 +51,7 @@ The rest:
 - Each point partway through a list at which the balance fails has its own line, ahead of the step's
   other failures. It names what's aboard at that point, and ends with the container that just came off.
 - Only the balance is checked partway through a list. Any other rule that's broken there was already
-  broken, and reported, at the stage before. It's reported again only if it outlasts the list.
+  broken, and reported, at an earlier stage. It's reported again only if it outlasts the list.
 - A step is impossible if it names an unknown container or position, loads a container that's
   aboard, or unloads one that isn't aboard when its turn comes. So is a start, a fuel step or a
   landing whose fuel is refused. The first such step is named, with the first such container or every
@@ -58,7 +60,7 @@ The rest:
 - Landing fuel at the first stop, or for an aircraft without `flight`, belongs to no step. Its field
   is named, ahead of any impossible step.
 - Fuel may move between tanks in flight, so only a landing's total is held to its takeoff's.
-- A takeoff's or a landing's failures follow the stage's others, state by state, with
+- The failures of a state, on the ramp or in the air, follow the stage's others, state by state, with
   `aircraft weight` before `envelope`. They name everything aboard. With an unweighed container
   aboard there are none, since the stage already fails.
 - In those failures a weight is exact, the CG is rounded away from the envelope, and the limit into

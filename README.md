@@ -2,7 +2,7 @@
 
 Checks an aircraft's container load plan for balance, position limits and separation of dangerous
 goods, at the start and after every step of loading and unloading. If the aircraft has `flight`, it
-also checks each takeoff and landing, with its fuel.
+also checks its weight on the ground, and each takeoff and landing, with its fuel.
 
     stet build -o tmp/holdcheck
     cd example
@@ -110,12 +110,13 @@ verdict if one is missing, omits or overfills a tank, or names an unknown one.
 
 Between two stops come two more stages, `takeoff` and `landing`, at which all the rules above hold.
 A takeoff also checks two states: `zero-fuel`, which is its cargo with empty tanks, and `takeoff`. A
-landing checks one, `landing`. The table gains the whole aircraft's weight, rounded up.
+landing checks one, `landing`. The start and each load, unload or fuel step check one, `ramp`, whose
+maximum is `max_takeoff_kg`. The table gains the whole aircraft's weight, rounded up.
 
 | Rule | A state fails if |
 |-|-|
 | aircraft weight | it's heavier than its own maximum |
-| envelope | its weight is beyond the envelope's ends, or else its CG is outside the limits at that weight |
+| envelope | its weight is beyond the envelope's ends, or else its CG is outside the limits at that weight. This doesn't apply to `ramp` |
 
 ### An unchecked takeoff
 A plan can't say whether the aircraft flies on. So with `flight`, if the plan has fewer than two stops,

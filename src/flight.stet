@@ -1,4 +1,4 @@
-// Checks a takeoff or a landing against the aircraft's maximum weights and its envelope.
+// Checks a stage against the limits in `flight`: the maximum weights, and in the air the envelope.
 import ./aircraft { Aircraft, Flight }
 import ./balance { Mass, are_all_weighed, total_moment, total_weight, weigh }
 import ./envelope { Excursion, find_excursion, is_in_envelope, is_true_excursion }
@@ -6,23 +6,29 @@ import ./fuel { Fuel }
 import ./plan { Stage }
 import ./units { Grams, Weight }
 
-// `zero_fuel` is a takeoff's cargo with empty tanks.
-pub type State = zero_fuel | takeoff | landing
+// `ramp` is the aircraft on the ground, and `zero_fuel` is a takeoff's cargo with empty tanks.
+pub type State = ramp | zero_fuel | takeoff | landing
 
 pub data FlightBreach { state: State, grams: Grams, fault: FlightFault }
 pub type FlightFault = overweight(limit: Weight) | envelope(Excursion)
 
 pub fn flight_breaches(aircraft: Aircraft, stage: Stage) -> List<FlightBreach> {
-  claim if are_all_weighed(stage.aboard) { result.is_empty() == is_fit_to_fly(aircraft, stage) }
+  claim if are_all_weighed(stage.aboard) {
+    result.is_empty() == is_within_flight_limits(aircraft, stage)
+  }
+
   claim are_flight_breaches_of(aircraft, stage, result)
 
   flight = aircraft.flight else return []
-  move = stage.move else return []
-  match move.action {
-    :takeoff => state_breaches(flight, :zero_fuel, weigh(aircraft, Fuel.empty(), stage.aboard))
-      + state_breaches(flight, :takeoff, weigh(aircraft, stage.fuel, stage.aboard))
-    :landing(_) => state_breaches(flight, :landing, weigh(aircraft, stage.fuel, stage.aboard))
-    :step(_) => []
+  whole = weigh(aircraft, stage.fuel, stage.aboard)
+  match stage.move?.action {
+    none | some(:step(_)) => state_breaches(flight, :ramp, whole)
+    some(:takeoff) => state_breaches(
+      flight,
+      :zero_fuel,
+      weigh(aircraft, Fuel.empty(), stage.aboard),
+    ) + state_breaches(flight, :takeoff, whole)
+    some(:landing(_)) => state_breaches(flight, :landing, whole)
   }
 }
 
@@ -32,7 +38,9 @@ fn state_breaches(flight: Flight, state: State, weighed: Mass?) -> List<FlightBr
   var faults = List<FlightFault>()
   limit = max_weight(flight, state)
   if mass.grams > limit.units { faults.push(:overweight(limit)) }
-  if find_excursion(flight.envelope, mass) is some(excursion) { faults.push(:envelope(excursion)) }
+  if state != :ramp and find_excursion(flight.envelope, mass) is some(excursion) {
+    faults.push(:envelope(excursion))
+  }
 
   faults.map(fault => FlightBreach { state, grams: mass.grams, fault })
 }
@@ -40,7 +48,7 @@ fn state_breaches(flight: Flight, state: State, weighed: Mass?) -> List<FlightBr
 fn max_weight(flight: Flight, state: State) -> Weight {
   match state {
     :zero_fuel => flight.max_zero_fuel_kg
-    :takeoff => flight.max_takeoff_kg
+    :ramp | :takeoff => flight.max_takeoff_kg
     :landing => flight.max_landing_kg
   }
 }
@@ -48,8 +56,12 @@ fn max_weight(flight: Flight, state: State) -> Weight {
 // What follows is for claims. Its weights are in grams, and its lengths in millimeters.
 
 spec fn has_state(stage: Stage, state: State) -> Bool {
-  stage.move is some(move)
-    and if state is :landing { move.action is :landing(_) } else { move.action is :takeoff }
+  action = stage.move?.action
+  match state {
+    :ramp => action is none | some(:step(_))
+    :zero_fuel | :takeoff => action is some(:takeoff)
+    :landing => action is some(:landing(_))
+  }
 }
 
 spec fn weight_in(aircraft: Aircraft, stage: Stage, state: State) -> Int {
@@ -65,7 +77,7 @@ spec fn moment_in(aircraft: Aircraft, stage: Stage, state: State) -> Int {
 spec fn maximum(flight: Flight, state: State) -> Int {
   match state {
     :zero_fuel => flight.max_zero_fuel_kg.units
-    :takeoff => flight.max_takeoff_kg.units
+    :ramp | :takeoff => flight.max_takeoff_kg.units
     :landing => flight.max_landing_kg.units
   }
 }
@@ -74,15 +86,17 @@ spec fn is_light_enough(aircraft: Aircraft, flight: Flight, stage: Stage, state:
   weight_in(aircraft, stage, state) <= maximum(flight, state)
 }
 
+// The envelope doesn't apply on the ground.
 spec fn is_trimmed(aircraft: Aircraft, flight: Flight, stage: Stage, state: State) -> Bool {
-  is_in_envelope(
-    flight.envelope,
-    weight_in(aircraft, stage, state),
-    moment_in(aircraft, stage, state),
-  )
+  state is :ramp
+    or is_in_envelope(
+      flight.envelope,
+      weight_in(aircraft, stage, state),
+      moment_in(aircraft, stage, state),
+    )
 }
 
-pub spec fn is_fit_to_fly(aircraft: Aircraft, stage: Stage) -> Bool {
+pub spec fn is_within_flight_limits(aircraft: Aircraft, stage: Stage) -> Bool {
   flight = aircraft.flight else return true
   every state: State {
     if has_state(stage, state) {

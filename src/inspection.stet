@@ -2,7 +2,7 @@
 import ./aircraft { Aircraft }
 import ./balance { Balance, balance_of, is_balanced, is_true_balance }
 import ./cargo { LimitBreach, Stowed, breaks_limit, is_within_limits, limit_breaches }
-import ./flight { FlightBreach, are_flight_breaches_of, flight_breaches, is_fit_to_fly }
+import ./flight { FlightBreach, are_flight_breaches_of, flight_breaches, is_within_flight_limits }
 import ./geometry { share_room }
 import ./plan { Partway, Stage, without }
 import ./segregation {
@@ -25,11 +25,14 @@ pub data Inspection {
   upsets: List<Upset>,
   balance: Balance,
   breaches: List<Breach>,
-  in_flight: List<FlightBreach>,
+  flight_breaches: List<FlightBreach>,
 }
 
 pub fn Inspection.passes(self) -> Bool {
-  @upsets.is_empty() and @balance is :in_range(_) and @breaches.is_empty() and @in_flight.is_empty()
+  @upsets.is_empty()
+    and @balance is :in_range(_)
+    and @breaches.is_empty()
+    and @flight_breaches.is_empty()
 }
 
 pub fn inspect(aircraft: Aircraft, table: Table, stage: Stage) -> Inspection {
@@ -69,7 +72,7 @@ pub fn inspect(aircraft: Aircraft, table: Table, stage: Stage) -> Inspection {
     upsets: find_upsets(aircraft, stage),
     balance: balance_of(aircraft, stage.fuel, aboard),
     breaches,
-    in_flight: flight_breaches(aircraft, stage),
+    flight_breaches: flight_breaches(aircraft, stage),
   }
 }
 
@@ -139,7 +142,7 @@ pub spec fn is_safe(aircraft: Aircraft, table: Table, stage: Stage) -> Bool {
   is_balanced(aircraft, stage.fuel, stage.aboard)
     and stays_balanced(aircraft, stage)
     and are_first_safe(table, stage.aboard, stage.aboard.size)
-    and is_fit_to_fly(aircraft, stage)
+    and is_within_flight_limits(aircraft, stage)
 }
 
 // With these containers off, what's left of the stage's load breaks no rule.
@@ -269,7 +272,7 @@ pub spec fn is_inspection_of(
   aboard = stage.aboard
   is_true_balance(aircraft, stage.fuel, aboard, inspection.balance)
     and are_upsets_of(aircraft, stage, inspection.upsets)
-    and are_flight_breaches_of(aircraft, stage, inspection.in_flight)
+    and are_flight_breaches_of(aircraft, stage, inspection.flight_breaches)
     and names_breaches_of_first(table, aboard, aboard.size, inspection.breaches)
     and every breach in inspection.breaches { is_breach(table, aboard, breach) }
 }

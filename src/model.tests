@@ -394,9 +394,9 @@ fn World.expected(self, plan: Plan, snapshots: [Snapshot]) -> Outline {
       outline.failures.add("step {number} ({snapshot.step}): {failure}")
     }
 
-    in_flight =
+    of_states =
       snapshot.states.flat_map(state => @state_failures(state, snapshot.aboard, snapshot.fuel))
-    for failure in in_flight {
+    for failure in of_states {
       outline.state_failures.push("step {number} ({snapshot.step}): {failure}")
     }
 
@@ -407,7 +407,7 @@ fn World.expected(self, plan: Plan, snapshots: [Snapshot]) -> Outline {
     )
     outline.partway_failures.extend(partway)
 
-    passes = failures.is_empty() and in_flight.is_empty() and partway.is_empty()
+    passes = failures.is_empty() and of_states.is_empty() and partway.is_empty()
     if not passes { failed += 1 }
     numbers =
       @shown_weight(snapshot.aboard, snapshot.fuel) + @shown_center(snapshot.aboard, snapshot.fuel)

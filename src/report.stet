@@ -208,8 +208,8 @@ fn failures(range: Range, stage: Stage, inspection: Inspection) -> List<Failure>
   claim result.is_empty() == inspection.passes()
 
   // There's one for each upset and then each breach, in order, then one for the balance unless it's
-  // in range, and then one for each breach in flight.
-  claim result.size == count_before_flight(inspection) + inspection.in_flight.size
+  // in range, and then one for each breach of the limits in `flight`.
+  claim result.size == count_before_flight(inspection) + inspection.flight_breaches.size
   claim every at, upset in inspection.upsets {
     is_about_balance(result[at], upset.point.aboard, upset.balance)
   }
@@ -222,7 +222,7 @@ fn failures(range: Range, stage: Stage, inspection: Inspection) -> List<Failure>
     is_about_balance(result[count_before_balance(inspection)], stage.aboard, inspection.balance)
   }
 
-  claim every at, breach in inspection.in_flight {
+  claim every at, breach in inspection.flight_breaches {
     is_about_flight(result[count_before_flight(inspection) + at], stage.aboard, breach)
   }
 
@@ -232,7 +232,7 @@ fn failures(range: Range, stage: Stage, inspection: Inspection) -> List<Failure>
     found.push(failure)
   }
 
-  found + inspection.in_flight.map(breach => flight_failure(stage.aboard, breach))
+  found + inspection.flight_breaches.map(breach => flight_failure(stage.aboard, breach))
 }
 
 // Everything aboard has a part in the balance, so all of it is named.
@@ -258,6 +258,7 @@ fn upset_failure(range: Range, upset: Upset) -> Failure {
 
 fn flight_failure(aboard: [Stowed], breach: FlightBreach) -> Failure {
   state = match breach.state {
+    :ramp => "ramp"
     :zero_fuel => "zero-fuel"
     :takeoff => "takeoff"
     :landing => "landing"

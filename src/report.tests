@@ -239,6 +239,7 @@ test "each state may be at its own maximum weight, but not a gram over" {
     "1 (FRA, takeoff): aircraft weight: A at P20: zero-fuel weight 11000.001 kg is over the limit, 11000 kg",
   ]
   expect failures_in(leg(2000, fuel_of(2000, 500.001), fuel_of(1000.001, 0))) == [
+    "0 (start): aircraft weight: A at P20: ramp weight 13500.001 kg is over the limit, 13500 kg",
     "1 (FRA, takeoff): aircraft weight: A at P20: takeoff weight 13500.001 kg is over the limit, 13500 kg",
     "2 (LIS, landing): aircraft weight: A at P20: landing weight 12000.001 kg is over the limit, 12000 kg",
   ]

@@ -53,10 +53,11 @@ assert safe.stdout.endswith(
     f"PASS: {3 * LEGS + 1:,} stages checked, none failed\n"
 )
 
-# The tanks together hold more than any one weight in a file may be.
+# The tanks together hold more than any one weight in a file may be, so only the landings pass.
 heavy = check(10**9, 10**9, 10**9)
 assert (heavy.returncode, heavy.stderr) == (1, ""), heavy.stderr
-assert heavy.stdout.endswith(f"FAIL: {3 * LEGS + 1:,} stages checked, {LEGS:,} failed\n")
-assert heavy.stdout.count("fuel to 100000000000 kg") == LEGS
+assert heavy.stdout.endswith(f"FAIL: {3 * LEGS + 1:,} stages checked, {2 * LEGS + 1:,} failed\n")
+assert heavy.stdout.count("  fuel to 100000000000 kg") == LEGS
+assert heavy.stdout.count("ramp weight 100000001000 kg is over the limit, 1000000000 kg\n") == LEGS + 1
 assert heavy.stdout.count("takeoff weight 100000001000 kg is over the limit, 1000000000 kg\n") == LEGS
 assert heavy.stdout.count("takeoff weight 100000001000 kg is outside the envelope\n") == LEGS
