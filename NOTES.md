@@ -65,8 +65,8 @@ The rest:
   aboard there are none, since the stage already fails.
 - In those failures a weight is exact, the CG is rounded away from the envelope, and the limit into
   it. The table rounds a weight up to a kilogram, and its CG by `cg_range_m` alone.
-- A weight that's left out or null is missing. A weight of 0 or less is a mistake in the file,
-  except that a tank may hold 0. `flight` and a list of fuel can't be null.
+- A container's weight that's left out or null is missing. A weight of 0 or less is a mistake in
+  the file, except that a tank may hold 0. `flight` and a list of fuel can't be null.
 - An unknown field, a repeated name and a number finer than a gram or a millimeter are mistakes too,
   and so is a class that's in one of the table's entries but has no row.
 - Two stops may have the same name.

@@ -94,12 +94,14 @@ There's no verdict if a listed container isn't aboard when its turn comes, as wh
 Nor is there if the list is empty or null, or an unload gives both fields or neither.
 
 ## Flights
-An aircraft's `flight` needs all of its fields here. Without `flight`, the plan can't give any fuel.
+An aircraft's `flight` needs all of its fields here but `max_ramp_kg`. Without `flight`, the plan can't
+give any fuel.
 
 | In | Field | Meaning |
 |-|-|-|
 | `flight` | `tanks` | Each named tank has a `max_weight_kg`, and `arm_m`, the x at which its fuel's weight acts |
 | | `max_zero_fuel_kg`, `max_takeoff_kg`, `max_landing_kg` | The most that the whole aircraft may weigh in each state |
+| | `max_ramp_kg` | Optional: the most that it may weigh on the ground, to allow for fuel burned in taxiing. If it's left out or null, that's `max_takeoff_kg`. It's used as given, even if it's lower |
 | | `envelope` | Two or more points in strictly rising `weight_kg`, each with the CG's `forward` and `aft` limits. Between points, each limit runs in a straight line |
 | The plan | `fuel_kg` | The fuel at the start |
 | Every stop but the first | `landing_fuel_kg` | The fuel on landing there. Its total can't be more than the takeoff's |
@@ -110,8 +112,8 @@ verdict if one is missing, omits or overfills a tank, or names an unknown one.
 
 Between two stops come two more stages, `takeoff` and `landing`, at which all the rules above hold.
 A takeoff also checks two states: `zero-fuel`, which is its cargo with empty tanks, and `takeoff`. A
-landing checks one, `landing`. The start and each load, unload or fuel step check one, `ramp`, whose
-maximum is `max_takeoff_kg`. The table gains the whole aircraft's weight, rounded up.
+landing checks one, `landing`. The start and each load, unload or fuel step check one, `ramp`. The
+table gains the whole aircraft's weight, rounded up.
 
 | Rule | A state fails if |
 |-|-|

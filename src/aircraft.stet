@@ -25,6 +25,7 @@ pub data Position is Json { max_weight_kg: Weight, arm_m: Coordinate, space_m: S
 
 pub data Flight is Json {
   tanks: Map<Text, Tank>,
+  max_ramp_kg: Weight? = none,  // on the ground, if that differs from the takeoff's
   max_zero_fuel_kg: Weight,
   max_takeoff_kg: Weight,
   max_landing_kg: Weight,

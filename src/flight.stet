@@ -47,8 +47,9 @@ fn state_breaches(flight: Flight, state: State, weighed: Mass?) -> List<FlightBr
 
 fn max_weight(flight: Flight, state: State) -> Weight {
   match state {
+    :ramp => flight.max_ramp_kg else flight.max_takeoff_kg
     :zero_fuel => flight.max_zero_fuel_kg
-    :ramp | :takeoff => flight.max_takeoff_kg
+    :takeoff => flight.max_takeoff_kg
     :landing => flight.max_landing_kg
   }
 }
@@ -76,8 +77,9 @@ spec fn moment_in(aircraft: Aircraft, stage: Stage, state: State) -> Int {
 
 spec fn maximum(flight: Flight, state: State) -> Int {
   match state {
+    :ramp => (flight.max_ramp_kg else flight.max_takeoff_kg).units
     :zero_fuel => flight.max_zero_fuel_kg.units
-    :ramp | :takeoff => flight.max_takeoff_kg.units
+    :takeoff => flight.max_takeoff_kg.units
     :landing => flight.max_landing_kg.units
   }
 }

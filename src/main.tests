@@ -290,7 +290,13 @@ test "a mistake in `flight` or in a list of fuel gets no verdict" with scenarios
   (file, original, replacement, message) = each(
     ("aircraft", `"flight": {`, `"flight": null, "was": {`, "flight: is null"),
     ("aircraft", `"flight": {`, `"flight": {}, "was": {`, "flight.tanks: is needed"),
-    ("aircraft", `"envelope"`, `"max_ramp_kg": 1, "envelope"`, "isn't allowed here"),
+    ("aircraft", `"envelope"`, `"max_taxi_kg": 1, "envelope"`, "isn't allowed here"),
+    (
+      "aircraft",
+      `"envelope"`,
+      `"max_ramp_kg": 0, "envelope"`,
+      "flight.max_ramp_kg: must be more than 0 and at most 1000000000",
+    ),
     ("aircraft", "44000, \"forward", "36000, \"forward", "must be in strictly rising `weight_kg`"),
     ("aircraft", "44000, \"forward", "50001, \"forward", "must be in strictly rising `weight_kg`"),
     ("aircraft", "18.7", "19.101", "flight.envelope[2]: can't have `forward` behind `aft`"),
@@ -417,6 +423,10 @@ fn run_overfueled() -> CommandResult {
   run_edited("plan", fueling, "{fueling.replace("2000", "4000")}, {fueling}")
 }
 
+fn give_ramp_limit(value: Str) {
+  edit_file("aircraft", `"envelope"`, "\"max_ramp_kg\": {value}, \"envelope\"")
+}
+
 fn overfueled_table(result: Str) -> Text {
   """
     Step  Stop  Action             Weight (kg)  CG (m)  Result
@@ -446,7 +456,42 @@ test "too much weight on the ground fails, even if it's drained before takeoff" 
     FAIL: 14 stages checked, 1 failed
 
     """
+  is_limit_null = each(false, true)
   with_flight_example(() => {
+    if is_limit_null { give_ramp_limit("null") }
     expect run_overfueled() == CommandResult { exit_code: 1, stdout }
+  })
+}
+
+test "the aircraft may be exactly at a ramp limit of its own, but not a gram over" with scenarios {
+  stdout = overfueled_table("ok") + "\nPASS: 14 stages checked, none failed\n"
+  with_flight_example(() => {
+    give_ramp_limit("51610.5")
+    expect run_overfueled() == CommandResult { stdout }
+    expect run_edited("aircraft", "51610.5", "51610.499").exit_code == 1
+  })
+}
+
+test "a ramp limit below the takeoff's holds from the start, and its line is last" with scenarios {
+  plan = `
+    {"fuel_kg": {"WING": 8000, "CENTER": 4000}, "aboard": [{"container": "MAIL", "position": "11"}],
+     "stops": []}
+    `
+  stdout = """
+    Step  Stop  Action  Weight (kg)  CG (m)  Result
+       0        start         49050  18.613  FAIL
+
+    step 0 (start): balance: MAIL at 11: CG 18.613 m is ahead of the forward limit, 18.65 m
+    step 0 (start): aircraft weight: MAIL at 11: ramp weight 49050 kg is over the limit, 49049.999 kg
+
+    Never aboard, so not checked: PARTS, PAINT, BLEACH
+    No takeoff checked after step 0: the plan has no stop to land at
+    FAIL: 1 stage checked, 1 failed
+
+    """
+  with_flight_example(() => {
+    edit_file("aircraft", `"forward": 18.2`, `"forward": 18.65`)
+    give_ramp_limit("49049.999")
+    expect run_plan(plan) == CommandResult { exit_code: 1, stdout }
   })
 }

@@ -33,7 +33,8 @@ type Tanks = [Int; 2]
 // A point of the envelope.
 data Corner { weight: Int, forward: Int, aft: Int }
 
-// What `flight` gives. The plan's fuel is drawn from the seed.
+// What `flight` gives, which may leave out the ramp's maximum. The plan's fuel is drawn from the
+// seed.
 data Flying { tank_arms: [Int; 2], maxima: Map<Text, Int>, corners: List<Corner>, seed: u64 }
 
 data World {
@@ -166,7 +167,7 @@ fn World.state_failures(self, state: Str, aboard: [Turn], fuel: Tanks) -> List<T
   weight = arms.size
   about = "{label(aboard)}: {state}"
   var found = List<Text>()
-  maximum = flying.maxima[if state == "ramp" { "takeoff" } else { state }]
+  maximum = flying.maxima.get(state) else flying.maxima["takeoff"]
   if weight > maximum {
     found.push("aircraft weight: {about} weight {weight} kg is over the limit, {maximum} kg")
   }
@@ -203,6 +204,7 @@ fn Flying.flight(self) -> Flight {
       [0, 1],
       i => ("T{i}", Tank { max_weight_kg: 3, arm_m: Coordinate(@tank_arms[i]) }),
     ),
+    max_ramp_kg: @maxima.get("ramp").map(maximum => Weight(maximum)),
     max_zero_fuel_kg: Weight(@maxima["zero-fuel"]),
     max_takeoff_kg: Weight(@maxima["takeoff"]),
     max_landing_kg: Weight(@maxima["landing"]),
@@ -495,7 +497,8 @@ fn expect_agreement_with_and_without_flight(world: World, seed: u64, heaviest: I
     corners.push(Corner { weight, forward, aft: forward + rng.below(3) })
   }
 
-  states: List<Text> = ["zero-fuel", "takeoff", "landing"]
+  var states: List<Text> = ["zero-fuel", "takeoff", "landing"]
+  if rng.below(2) == 0 { states.push("ramp") }
   maxima = Map.of(states, state => (state, 4 + rng.below(heaviest)))
   flying = Flying { tank_arms: [rng.below(9), rng.below(9)], maxima, corners, seed }
   expect_agreement_with_and_without_lists(World { ..world, flying }, seed)

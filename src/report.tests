@@ -1,8 +1,10 @@
+import ./aircraft { Flight }
 import ./cargo { Container, Dimensions }
 import ./fuel { FuelList }
 import ./plan { Names, Placement, Step, Stop }
 import ./samples {
-  container_of, flight_inputs, fuel_of, fuel_to, load, sample_inputs, unload, unload_list,
+  container_of, flight_inputs, fuel_of, fuel_to, load, sample_flight, sample_inputs, unload,
+  unload_list,
 }
 import ./units { FuelWeight, Weight }
 import ./verdict { judge }
@@ -242,6 +244,18 @@ test "each state may be at its own maximum weight, but not a gram over" {
     "0 (start): aircraft weight: A at P20: ramp weight 13500.001 kg is over the limit, 13500 kg",
     "1 (FRA, takeoff): aircraft weight: A at P20: takeoff weight 13500.001 kg is over the limit, 13500 kg",
     "2 (LIS, landing): aircraft weight: A at P20: landing weight 12000.001 kg is over the limit, 12000 kg",
+  ]
+}
+
+test "the ramp limit holds after an unload, but not at takeoff or landing, or partway" {
+  var inputs = leg(1000, fuel_of(0, 0), fuel_of(0, 0))
+  inputs.aircraft.flight = Flight { ..sample_flight(), max_ramp_kg: 8999.999 }
+  inputs.containers["B"] = container_of(1)
+  inputs.plan.aboard.push(Placement { container: "B", position: "P22" })
+  inputs.plan.stops[1].steps = [unload_list(["A", "B"])]
+  expect failures_in(inputs) == [
+    "0 (start): aircraft weight: A at P20, B at P22: ramp weight 10001 kg is over the limit, 8999.999 kg",
+    "3 (LIS, unload 2 containers): aircraft weight: no containers aboard: ramp weight 9000 kg is over the limit, 8999.999 kg",
   ]
 }
 

@@ -93,7 +93,8 @@ pub fn judge(inputs: Inputs) -> Verdict {
   claim if succeeds and result.passes() and inputs.aircraft.flight is some(flight) {
     every stage in result.stages {
       if stage.move?.action is none | some(:step(_)) {
-        total_weight(inputs.aircraft, stage.fuel, stage.aboard) <= flight.max_takeoff_kg.units
+        total_weight(inputs.aircraft, stage.fuel, stage.aboard)
+          <= (flight.max_ramp_kg else flight.max_takeoff_kg).units
       }
     }
   }
