@@ -1,6 +1,7 @@
 // Checks a stage against the limits in `flight`: the maximum weights, and in the air the envelope.
 import ./aircraft { Aircraft, Flight }
 import ./balance { Mass, are_all_weighed, total_moment, total_weight, weigh }
+import ./cargo { Stowed }
 import ./envelope { Excursion, find_excursion, is_in_envelope, is_true_excursion }
 import ./fuel { Fuel }
 import ./plan { Stage }
@@ -105,6 +106,11 @@ pub spec fn is_within_flight_limits(aircraft: Aircraft, stage: Stage) -> Bool {
       is_light_enough(aircraft, flight, stage, state) and is_trimmed(aircraft, flight, stage, state)
     }
   }
+}
+
+pub spec fn is_within_ramp_limit(aircraft: Aircraft, fuel: Fuel, aboard: [Stowed]) -> Bool {
+  flight = aircraft.flight else return true
+  total_weight(aircraft, fuel, aboard) <= maximum(flight, :ramp)
 }
 
 spec fn is_true_breach(

@@ -1,8 +1,12 @@
 // Applies every rule to one stage.
 import ./aircraft { Aircraft }
-import ./balance { Balance, balance_of, is_balanced, is_true_balance }
+import ./balance { Balance, balance_of, is_balanced, is_true_balance, total_weight }
 import ./cargo { LimitBreach, Stowed, breaks_limit, is_within_limits, limit_breaches }
-import ./flight { FlightBreach, are_flight_breaches_of, flight_breaches, is_within_flight_limits }
+import ./flight {
+  FlightBreach, are_flight_breaches_of, flight_breaches, is_within_flight_limits,
+  is_within_ramp_limit,
+}
+import ./fuel { Fuel }
 import ./geometry { share_room }
 import ./plan { Partway, Stage, without }
 import ./segregation {
@@ -148,16 +152,31 @@ pub spec fn is_safe(aircraft: Aircraft, table: Table, stage: Stage) -> Bool {
 // With these containers off, what's left of the stage's load breaks no rule.
 pub spec fn is_safe_without(aircraft: Aircraft, table: Table, stage: Stage, names: [Text]) -> Bool {
   left = without(stage.aboard, names)
-  is_balanced(aircraft, stage.fuel, left) and are_first_safe(table, left, left.size)
+  is_balanced(aircraft, stage.fuel, left)
+    and are_first_safe(table, left, left.size)
+    and is_within_ramp_limit(aircraft, stage.fuel, left)
 }
 
-// This is why only the balance has to be checked partway through a list.
+// These two are why only the balance has to be checked partway through a list.
 pub proof fn unloading_breaks_only_balance(table: Table, aboard: [Stowed], names: [Text]) {
   require are_first_safe(table, aboard, aboard.size)
   claim are_first_safe(table, without(aboard, names), without(aboard, names).size)
 
   if aboard.size > 0 {
     unloading_breaks_only_balance(table, aboard[..aboard.size - 1], names)
+  }
+}
+
+pub proof fn unloading_adds_no_weight(
+  aircraft: Aircraft,
+  fuel: Fuel,
+  aboard: [Stowed],
+  names: [Text],
+) {
+  claim total_weight(aircraft, fuel, without(aboard, names)) <= total_weight(aircraft, fuel, aboard)
+
+  if aboard.size > 0 {
+    unloading_adds_no_weight(aircraft, fuel, aboard[..aboard.size - 1], names)
   }
 }
 

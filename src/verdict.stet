@@ -2,8 +2,10 @@
 import ./aircraft { Aircraft }
 import ./balance { total_weight }
 import ./cargo { Container }
+import ./flight { is_within_ramp_limit }
 import ./inspection {
-  Inspection, inspect, is_inspection_of, is_safe, is_safe_without, unloading_breaks_only_balance,
+  Inspection, inspect, is_inspection_of, is_safe, is_safe_without, unloading_adds_no_weight,
+  unloading_breaks_only_balance,
 }
 import ./plan {
   Catalog, ImpossibleStep, Plan, Stage, StrayLandingFuel, are_stages_of, can_be_carried_out,
@@ -123,10 +125,7 @@ pub fn judge(inputs: Inputs) -> Verdict {
   }
 
   prove every number in 1..stages.size {
-    if is_safe(inputs.aircraft, inputs.table, stages[number - 1])
-        and is_safe(inputs.aircraft, inputs.table, stages[number]) {
-      unloads_safely(inputs, stages[number - 1], stages[number])
-    }
+    if are_all_safe(inputs, stages) { unloads_safely(inputs, stages[number - 1], stages[number]) }
   } by {
     no_list_hides_a_failure(inputs, stages, number)
   }
@@ -137,6 +136,10 @@ pub fn judge(inputs: Inputs) -> Verdict {
 
 // What follows is for claims.
 
+spec fn are_all_safe(inputs: Inputs, stages: [Stage]) -> Bool {
+  every stage in stages { is_safe(inputs.aircraft, inputs.table, stage) }
+}
+
 // This goes by the step's own names, and not by the points that the stage has.
 spec fn unloads_safely(inputs: Inputs, earlier: Stage, later: Stage) -> Bool {
   some(:step(:unload(removal))) = later.move?.action else return true
@@ -146,20 +149,39 @@ spec fn unloads_safely(inputs: Inputs, earlier: Stage, later: Stage) -> Bool {
   }
 }
 
+// A landing isn't held to the ramp limit, but it's no heavier than the aircraft last was on the
+// ground.
+proof fn no_stage_is_over_ramp_limit(inputs: Inputs, stages: [Stage], number: Int) {
+  require can_be_carried_out(inputs.plan, inputs.catalog()),
+    are_stages_of(inputs.plan, inputs.catalog(), stages),
+    are_all_safe(inputs, stages),
+    0 <= number < stages.size
+  claim is_within_ramp_limit(inputs.aircraft, stages[number].fuel, stages[number].aboard)
+
+  if number > 0 { no_stage_is_over_ramp_limit(inputs, stages, number - 1) }
+}
+
 proof fn no_list_hides_a_failure(inputs: Inputs, stages: [Stage], number: Int) {
-  require are_stages_of(inputs.plan, inputs.catalog(), stages),
-    1 <= number < stages.size,
-    is_safe(inputs.aircraft, inputs.table, stages[number - 1]),
-    is_safe(inputs.aircraft, inputs.table, stages[number])
+  require can_be_carried_out(inputs.plan, inputs.catalog()),
+    are_stages_of(inputs.plan, inputs.catalog(), stages),
+    are_all_safe(inputs, stages),
+    1 <= number < stages.size
   claim unloads_safely(inputs, stages[number - 1], stages[number])
 
   if stages[number].move?.action is some(:step(:unload(removal))) {
     names = removal.names()
+    no_stage_is_over_ramp_limit(inputs, stages, number - 1)
     prove stages[number].fuel == stages[number - 1].fuel
     prove every count in 1..=names.size {
       is_safe_without(inputs.aircraft, inputs.table, stages[number - 1], names[..count])
     } by {
       unloading_breaks_only_balance(inputs.table, stages[number - 1].aboard, names[..count])
+      unloading_adds_no_weight(
+        inputs.aircraft,
+        stages[number].fuel,
+        stages[number - 1].aboard,
+        names[..count],
+      )
       prove if count < names.size {
         stages[number].partway[count - 1].aboard
           == without(stages[number - 1].aboard, names[..count])
