@@ -495,3 +495,31 @@ test "a ramp limit below the takeoff's holds from the start, and its line is las
     expect run_plan(plan) == CommandResult { exit_code: 1, stdout }
   })
 }
+
+test "an unlisted class has just its own line, and hides no other failure" with scenarios {
+  plan = `
+    {"aboard": [
+      {"container": "MAIL", "position": "11"}, {"container": "PAINT", "position": "41"},
+      {"container": "BLEACH", "position": "31"}
+    ], "stops": [{"name": "FRA", "steps": []}]}
+    `
+  stdout = """
+    Step  Stop  Action  CG (m)  Result
+       0        start   18.835  FAIL
+
+    step 0 (start): unlisted class: MAIL at 11: class 9 isn't in the segregation table
+    step 0 (start): unlisted class: PAINT at 41: class 9 isn't in the segregation table
+    step 0 (start): segregation: PAINT at 41, BLEACH at 31: the table has no entry for classes 8 and 5.1
+    step 0 (start): segregation: PAINT at 41, BLEACH at 31: classes 3 and 5.1 need 3 m between them, but are 1.6 m apart
+
+    Never aboard, so not checked: PARTS
+    FAIL: 1 stage checked, 1 failed
+
+    """
+  with_example(() => {
+    edit_file("table", `, "8": 1`, "")
+    edit_file("containers", `[]},` + "\n  \"PARTS\"", `["9"]},` + "\n  \"PARTS\"")
+    edit_file("containers", `["8", "3"]`, `["8", "3", "9"]`)
+    expect run_plan(plan) == CommandResult { exit_code: 1, stdout }
+  })
+}
