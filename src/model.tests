@@ -76,6 +76,7 @@ fn squared_distance(one: Slot, other: Slot) -> Int {
 }
 
 fn World.are_unsafe(self, one: Class, other: Class, squared: Int) -> Bool {
+  if not @lists(one) or not @lists(other) { return false }  // That's a failure of its own.
   distances = [@entry(one, other), @entry(other, one)].filter_map(entry => entry)
   distances.is_empty() or distances.any(distance => squared < distance * distance)
 }
@@ -472,6 +473,14 @@ fn expect_agreement(world: World) {
   inputs = world.inputs(plan)
   text = report.write(inputs, judge(inputs))
   expect outline_of(text) == world.expected(plan, snapshots)
+
+  // Only listed classes are said to have no entry. An outline leaves out which classes a line
+  // names.
+  for line in text.lines() {
+    if line.cut_text("no entry for classes ").1 is some(pair) {
+      expect pair.split_text(" and ").all(class => inputs.table.separation_m.has(class))
+    }
+  }
 
   // Nothing is said twice, which an outline's set of failures wouldn't show.
   var said = Set<Str>()

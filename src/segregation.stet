@@ -175,6 +175,10 @@ pub spec fn may_share_container(table: Table, stowed: Stowed) -> Bool {
   }
 }
 
+spec fn is_listed_pair(table: Table, pair: ClassPair) -> Bool {
+  table.separation_m.has(pair.first) and table.separation_m.has(pair.second)
+}
+
 spec fn has_entry(table: Table, pair: ClassPair) -> Bool {
   entry(table, pair.first, pair.second) is not none
     or entry(table, pair.second, pair.first) is not none
@@ -198,10 +202,11 @@ spec fn classes_of(conflict: Conflict) -> ClassPair {
   }
 }
 
-// The table says what the conflict does, and the gap is the true one in whole millimeters.
+// The table says what the conflict does, and the gap is the true one in whole millimeters. Only
+// listed classes can lack an entry.
 spec fn is_true_conflict(table: Table, here: Space, there: Space, conflict: Conflict) -> Bool {
   match conflict {
-    :no_entry(classes) => not has_entry(table, classes)
+    :no_entry(classes) => is_listed_pair(table, classes) and not has_entry(table, classes)
     :too_close(separation, gap) => is_largest_entry(table, separation.classes, separation.required)
       and not are_apart(here, there, separation.required)
       and every least: Distance { (gap >= least) == are_apart(here, there, least) }
