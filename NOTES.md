@@ -21,15 +21,18 @@
 8. No takeoff or landing passes over a weight limit or outside the envelope, by however little, and a
    safe one isn't refused.
 9. With `flight`, no leg between two stops goes unchecked, and no tank's fuel is ever guessed.
-10. Without `flight`, a plan gets the report that it got before flights were checked.
+10. Without `flight`, a plan gets the report that it got before flights were checked, except for the
+    lines that rule 15 drops.
 11. After an unload, just the containers that it names have gone. The others, and the fuel, are as
     they were.
 12. A plan with no list of containers gets the report that it got before an unload could give one,
-    except for the warning of rule 13 and the failures of rule 14.
+    except for what rules 13 to 15 add or drop.
 13. With `flight`, a report warns of an unchecked takeoff, unless the plan ends with a landing and
     then only unloads.
 14. With `flight`, no plan passes if the aircraft is over its ramp limit at the start or after any
     step on the ground, by however little.
+15. An unlisted class fails every stage at which it's aboard, and hides no failure between listed
+    classes. No pair that it's in gets a "no entry" line.
 
 ## Other rules
 Decided by the owner:

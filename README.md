@@ -65,8 +65,8 @@ A value that's exactly at its limit passes.
 | weight limit | a container is heavier than its position allows |
 | size limit | a container is longer, wider or higher than its position's box |
 | overlap | two containers are in one position, or in positions whose boxes overlap |
-| unlisted class | a container has a class with no row in the table |
-| segregation | two containers are closer than the strictest separation between their classes, a container holds two different classes that need any separation, or the table has no entry for such a pair |
+| unlisted class | a container has a class with no row in the table. Its listed classes are still checked for segregation |
+| segregation | two containers are closer than the strictest separation between their classes, a container holds two different classes that need any separation, or the table has no entry for such a pair of listed classes |
 
 Distance is the shortest straight line between the two positions' boxes, so it holds wherever the
 goods lie inside them. [NOTES.md](NOTES.md) has the finer points.

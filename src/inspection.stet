@@ -10,8 +10,8 @@ import ./fuel { Fuel }
 import ./geometry { share_room }
 import ./plan { Partway, Stage, without }
 import ./segregation {
-  ClassPair, Conflict, Table, allows, are_listed, are_segregated, is_conflict_between,
-  is_conflict_within, is_unlisted, may_share_container, speaks_for,
+  ClassPair, Conflict, Table, are_listed, are_segregated, is_conflict_between, is_conflict_within,
+  is_in_conflict, is_unlisted, may_share_container, speaks_for,
 }
 
 // A broken rule, and the one or two containers that break it.
@@ -107,7 +107,11 @@ fn own_breaches(table: Table, stowed: Stowed) -> List<Breach> {
 }
 
 fn pair_breaches(table: Table, a: Stowed, b: Stowed) -> List<Breach> {
-  claim result.is_empty() == are_safe_together(table, a, b)
+  claim if are_listed(table, a.container.classes.names)
+      and are_listed(table, b.container.classes.names) {
+    result.is_empty() == are_safe_together(table, a, b)
+  }
+
   claim every breach in result { is_pair_breach(table, a, b, breach) }
   claim names_pair_breaches(table, a, b, result)
 
@@ -228,7 +232,7 @@ spec fn names_conflicts_within(table: Table, stowed: Stowed, breaches: [Breach])
   space = stowed.position.space_m
   every first in stowed.container.classes.names {
     every second in stowed.container.classes.names {
-      if first < second and not allows(table, first, space, second, space) {
+      if first < second and is_in_conflict(table, ClassPair { first, second }, space, space) {
         any breach in breaches {
           breach is :conflict_within(named, conflict)
             and named == stowed
@@ -248,7 +252,12 @@ spec fn names_pair_breaches(table: Table, a: Stowed, b: Stowed, breaches: [Breac
 spec fn names_conflicts_between(table: Table, a: Stowed, b: Stowed, breaches: [Breach]) -> Bool {
   every first in a.container.classes.names {
     every second in b.container.classes.names {
-      if not allows(table, first, a.position.space_m, second, b.position.space_m) {
+      if is_in_conflict(
+        table,
+        ClassPair { first, second },
+        a.position.space_m,
+        b.position.space_m,
+      ) {
         any breach in breaches {
           breach is :conflict_between(one, other, conflict)
             and one == a

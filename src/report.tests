@@ -83,11 +83,9 @@ test "a segregation failure names the classes and the distances" {
     == ["segregation: A at P18: classes 3 and 5.1 need 2 m between them, but share a container"]
 }
 
-test "an unlisted class is named, and so is what it travels with" {
-  expect last_failures([("P2", container_of(1, ["7"])), ("P38", container_of(1, ["3"]))]) == [
-    "unlisted class: A at P2: class 7 isn't in the segregation table",
-    "segregation: A at P2, B at P38: the table has no entry for classes 7 and 3",
-  ]
+test "an unlisted class is named once, whatever it travels with" {
+  expect last_failures([("P2", container_of(1, ["7"])), ("P38", container_of(1, ["3"]))])
+    == ["unlisted class: A at P2: class 7 isn't in the segregation table"]
 }
 
 test "a name can't forge a line of the report" {

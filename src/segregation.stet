@@ -66,17 +66,21 @@ fn Table.strictest(self, pairs: [ClassPair]) -> Separation? {
   strictest
 }
 
+// An unlisted class is a failure of its own, which a conflict for each of its pairs would bury.
+fn Table.lacks_entry(self, pair: ClassPair) -> Bool {
+  @required(pair) is none and @separation_m.has(pair.first) and @separation_m.has(pair.second)
+}
+
 // What's wrong with having each pair's classes in these two spaces.
 fn Table.conflicts(self, pairs: [ClassPair], here: Space, there: Space) -> List<Conflict> {
-  claim result.is_empty()
-    == every pair in pairs { allows(self, pair.first, here, pair.second, there) }
+  claim result.is_empty() == every pair in pairs { not is_in_conflict(self, pair, here, there) }
   claim every conflict in result {
     pairs.has(classes_of(conflict)) and is_true_conflict(self, here, there, conflict)
   }
 
-  claim every pair in pairs { is_allowed_or_named(self, pair, here, there, result) }
+  claim every pair in pairs { is_clear_or_named(self, pair, here, there, result) }
 
-  var conflicts = pairs.filter(pair => @required(pair) is none).map(pair => Conflict.no_entry(pair))
+  var conflicts = pairs.filter(pair => @lacks_entry(pair)).map(pair => Conflict.no_entry(pair))
   if @strictest(pairs) is some(strictest) {
     gap = here.distance(there)
     if gap < strictest.required { conflicts.push(:too_close(strictest, gap)) }
@@ -95,11 +99,15 @@ fn class_pairs(firsts: [Text], seconds: [Text]) -> List<ClassPair> {
 }
 
 pub fn Table.conflicts_between(self, a: Stowed, b: Stowed) -> List<Conflict> {
-  claim result.is_empty() == are_segregated(self, a, b)
+  claim if are_listed(self, a.container.classes.names)
+      and are_listed(self, b.container.classes.names) {
+    result.is_empty() == are_segregated(self, a, b)
+  }
+
   claim every conflict in result { is_conflict_between(self, a, b, conflict) }
   claim every first in a.container.classes.names {
     every second in b.container.classes.names {
-      is_allowed_or_named(
+      is_clear_or_named(
         self,
         ClassPair { first, second },
         a.position.space_m,
@@ -115,19 +123,28 @@ pub fn Table.conflicts_between(self, a: Stowed, b: Stowed) -> List<Conflict> {
 
 // Different classes in one container have no distance between them.
 pub fn Table.conflicts_within(self, stowed: Stowed) -> List<Conflict> {
-  claim result.is_empty() == may_share_container(self, stowed)
+  claim if are_listed(self, stowed.container.classes.names) {
+    result.is_empty() == may_share_container(self, stowed)
+  }
+
   claim every conflict in result { is_conflict_within(self, stowed, conflict) }
   claim every first in stowed.container.classes.names {
     every second in stowed.container.classes.names {
       space = stowed.position.space_m
       if first < second {
-        is_allowed_or_named(self, ClassPair { first, second }, space, space, result)
+        is_clear_or_named(self, ClassPair { first, second }, space, space, result)
       }
     }
   }
 
   classes = stowed.container.classes.names
   pairs = class_pairs(classes, classes).filter(pair => pair.first < pair.second)
+  prove every first in classes {
+    every second in classes {
+      if first < second { pairs.has(ClassPair { first, second }) }
+    }
+  }
+
   @conflicts(pairs, stowed.position.space_m, stowed.position.space_m)
 }
 
@@ -184,6 +201,12 @@ spec fn has_entry(table: Table, pair: ClassPair) -> Bool {
     or entry(table, pair.second, pair.first) is not none
 }
 
+// The pair isn't allowed, and that's not just because a class is unlisted.
+pub spec fn is_in_conflict(table: Table, pair: ClassPair, here: Space, there: Space) -> Bool {
+  not allows(table, pair.first, here, pair.second, there)
+    and (is_listed_pair(table, pair) or has_entry(table, pair))
+}
+
 spec fn is_largest_entry(table: Table, pair: ClassPair, distance: Distance) -> Bool {
   (entry(table, pair.first, pair.second) == distance
       or entry(table, pair.second, pair.first) == distance)
@@ -222,14 +245,14 @@ pub spec fn speaks_for(table: Table, conflict: Conflict, pair: ClassPair) -> Boo
   }
 }
 
-spec fn is_allowed_or_named(
+spec fn is_clear_or_named(
   table: Table,
   pair: ClassPair,
   here: Space,
   there: Space,
   conflicts: [Conflict],
 ) -> Bool {
-  allows(table, pair.first, here, pair.second, there)
+  not is_in_conflict(table, pair, here, there)
     or any conflict in conflicts { speaks_for(table, conflict, pair) }
 }
 

@@ -52,6 +52,14 @@ test "classes share a container only if they need no distance" {
   expect conflicts_inside(["9", "8"]) == [:no_entry(ClassPair { first: "8", second: "9" })]
 }
 
+test "an unlisted class is in no conflict, and hides none between listed classes" {
+  missing = Conflict.no_entry(ClassPair { first: "8", second: "9" })
+  expect conflicts_at(0, ["7"], ["7", "3", "2"]) == []
+  expect conflicts_at(1, ["7", "8"], ["9", "7", "5.1"]) == [missing, too_close("8", "5.1", 6, 1)]
+  expect conflicts_inside(["2", "3", "7"]) == []
+  expect conflicts_inside(["7", "9", "8", "5.1"]) == [missing, too_close("5.1", "8", 6, 0)]
+}
+
 test "a class is listed only under its exact name" {
   expect sample_table().unlisted(["3", "5", "5.1", "3 ", ""]) == ["5", "3 ", ""]
 }

@@ -13,7 +13,7 @@ def span(start, end):
     return {"from": start, "to": end}
 
 
-def check(separation, cg=450, plan=None, packages=1, timeout=None):
+def check(separation, cg=450, plan=None, packages=1, timeout=None, is_listed=True):
     """Neighbors are 1 m apart, and any two containers need `separation` between them."""
     classes = [str(n) for n in range(1, 10)]
     positions = {
@@ -35,7 +35,7 @@ def check(separation, cg=450, plan=None, packages=1, timeout=None):
             "cg_range_m": {"forward": 440, "aft": 460},
             "positions": positions,
         },
-        "table": {"separation_m": {a: {b: separation for b in classes} for a in classes}},
+        "table": {"separation_m": {a: {b: separation for b in classes} for a in classes if is_listed}},
         "containers": {
             f"C{i}": {"weight_kg": 1000, "size_m": size, "classes": [classes[i % 9]] * packages}
             for i in range(COUNT)
@@ -59,6 +59,12 @@ unsafe = check(1.001)
 assert (unsafe.returncode, unsafe.stderr) == (1, ""), unsafe.stderr
 assert unsafe.stdout.endswith(f"FAIL: {STAGES:,} stages checked, {STAGES - 10:,} failed\n")
 assert unsafe.stdout.count(": segregation: ") == 3 * (COUNT - 1) ** 2
+
+# With no class listed, each container has one line at each stage that it's aboard, and no pair has any.
+unlisted = check(1, is_listed=False)
+assert (unlisted.returncode, unlisted.stderr) == (1, ""), unlisted.stderr
+assert unlisted.stdout.endswith(f"FAIL: {STAGES:,} stages checked, {STAGES - 4:,} failed\n")
+assert unlisted.stdout.count(": unlisted class: ") == unlisted.stdout.count("\nstep ") == 3 * COUNT**2
 
 # A hold that arrives full is checked too, and a balance failure names all that's in it.
 full = {"aboard": [{"container": f"C{i}", "position": f"P{i}"} for i in range(COUNT)], "stops": []}
