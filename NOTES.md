@@ -1,10 +1,7 @@
 # Notes
 
 ## Open questions about the spec
-- **Should a list fail if the aircraft is out of balance only partway through it?** The ticket gives
-  a list one stage and one row, and doesn't mention the states in between. But the containers come off
-  one at a time, the spec is about tipping while half loaded, and rule 2 allows no exception. So for
-  now the step fails, and its row says FAIL beside a final CG that may be in range.
+None.
 
 ## Rules that must always hold
 1. A plan passes only if every stage passes: the start, the state after each step and, with `flight`,
@@ -44,6 +41,8 @@ Decided by the owner:
 - A container that's never aboard is listed, but can't fail the plan, even with no weight or an
   unlisted class. Cargo may be aboard when the plan ends, with no remark.
 - The hold has no doors, so a container may be loaded or unloaded past one that blocks it.
+- A list fails if the aircraft is out of balance only partway through it.
+- The tanks of a fuel step are taken to change together, so only its end is checked.
 - Any weight above 0 is believed. `1.500` is 1.5 kg, in quotes or not.
 
 The rest:

@@ -32,6 +32,8 @@ For a trip with fuel, run:
 ## What isn't checked
 - **The CG between takeoff and landing.** Burning or moving fuel may take it outside the limits on
   the way, though both ends pass.
+- **The middle of a fuel step.** Its tanks are taken to change together, so only its end is checked.
+  If you fill or drain one tank before another, you must write a step for each.
 - **A last flight with no stop to land at.** Only the legs between stops are checked, so end the plan
   with that stop, even if it has no steps. The report [warns of this](#an-unchecked-takeoff), but not
   if the plan ends by landing and then only unloading.
