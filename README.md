@@ -155,8 +155,8 @@ Proved of the stages:
 Proved of the verdict:
 - A plan passes exactly when every stage does, and a stage passes exactly when it breaks none of the
   rules above, including those for flights. Rounding never changes that.
-- No plan passes with a missing weight or an unlisted class aboard, or with a takeoff or a landing
-  over a maximum weight.
+- No plan passes with a missing weight or an unlisted class aboard, with a takeoff or a landing over a
+  maximum weight, or with the aircraft over its ramp limit at the start or after any step.
 - In a plan that passes, no rule is broken partway through a list.
 - A balanced aircraft wouldn't tip backward on a pivot at its aft limit, or forward on one at its
   forward limit.
@@ -169,13 +169,17 @@ Proved of the failures:
   There's one exception: with an unweighed container aboard, the stage fails without a check of
   `aircraft weight` or `envelope`.
 - Containers that are too close fail by their strictest separation.
+- A pair fails for having no entry only if both of its classes are listed. An unlisted class fails
+  every stage at which it's aboard, and hides no failure between listed classes.
 - A list has a failure for each point partway through it at which the balance fails, in order. Other
   rules aren't reported partway.
-- A stage's CG is right to within a millimeter, and is never rounded across a limit of `cg_range_m`. A
-  takeoff's or a landing's failure has the exact weight. Its CG and limit are each right to within a
-  millimeter, and are rounded away from each other.
+- A stage's CG is right to within a millimeter, and is never rounded across a limit of `cg_range_m`. An
+  `aircraft weight` or `envelope` failure has the exact weight. The envelope's CG and limit are each
+  right to within a millimeter, and are rounded away from each other.
 - Every failure is handed to the report, with its step, its rule and its containers. The summary says
   PASS only if the plan passes.
+- With `flight`, the warning of an unchecked takeoff is just above the summary, unless the plan ends
+  with a landing and then only unloads.
 
 Proved of the command, when it's given four files and isn't asked for help:
 - It judges just what was read from those four files.
@@ -192,17 +196,19 @@ Only tested:
   `FAIL`, each failure's line, the containers that are never aboard, the summary's counts and the
   error messages.
 - That no failure is reported twice at one step.
+- The warning's words and step number, and that it's left out when it isn't due.
 
 The tests compare the report with an independent model's, on generated plans of up to 32 containers
-over several stops, with and without `flight` and lists. They compare the table, the summary, and each
-failure's step, rule and containers. They also compare the whole of an `aircraft weight` or `envelope`
-line, and which container has just come off partway through a list. The other lines' details only have
-example tests.
+over several stops, with and without `flight` and lists. They compare the table, the warning, the
+summary, and each failure's step, rule and containers. They also compare the whole of an
+`aircraft weight` or `envelope` line, and which container has just come off partway through a list. The
+other lines' details only have example tests.
 
 Checked at run time, as each file is read: the range of each number, that a span or a CG range isn't
 backward, that a position's arm is inside it, that the envelope has two or more points in rising
 weight, that each class in the table has a row, and that an unload gives either one container or a
 list that isn't empty.
 
-The scripts in [test/](test) run the built program on a hold of 300 containers, on a list that empties
-it, on a trip of 2,000 legs, and with outputs that can't take its report.
+The scripts in [test/](test) run the built program on a hold of 300 containers, with their classes
+listed and not, on a list that empties it, on a trip of 2,000 legs, and with outputs that can't take
+its report.
