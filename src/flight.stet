@@ -24,11 +24,10 @@ pub fn flight_breaches(aircraft: Aircraft, stage: Stage) -> List<FlightBreach> {
   whole = weigh(aircraft, stage.fuel, stage.aboard)
   match stage.move?.action {
     none | some(:step(_)) => state_breaches(flight, :ramp, whole)
-    some(:takeoff) => state_breaches(
-      flight,
-      :zero_fuel,
-      weigh(aircraft, Fuel.empty(), stage.aboard),
-    ) + state_breaches(flight, :takeoff, whole)
+    some(:takeoff) => {
+      unfueled = weigh(aircraft, Fuel.empty(), stage.aboard)
+      state_breaches(flight, :zero_fuel, unfueled) + state_breaches(flight, :takeoff, whole)
+    }
     some(:landing(_)) => state_breaches(flight, :landing, whole)
   }
 }
