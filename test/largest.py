@@ -1,16 +1,10 @@
 #!/usr/bin/env python3
 # Runs the built program, $PROGRAM, on a hold several times the size of any real one. Every container
 # has dangerous goods, and the hold is filled and emptied at each of three stops.
-import json
-import os
-import subprocess
+from holdcheck import run, span
 
 COUNT = 300
 STAGES = 3 * 2 * COUNT + 1
-
-
-def span(start, end):
-    return {"from": start, "to": end}
 
 
 def check(separation, cg=450, plan=None, packages=1, timeout=None, is_listed=True):
@@ -42,12 +36,7 @@ def check(separation, cg=450, plan=None, packages=1, timeout=None, is_listed=Tru
         },
         "plan": plan or {"stops": stops},
     }
-    for name, contents in files.items():
-        with open(name, "w") as file:
-            json.dump(contents, file)
-
-    command = [os.environ["PROGRAM"], *files]
-    return subprocess.run(command, capture_output=True, text=True, timeout=timeout)
+    return run(files, timeout)
 
 
 safe = check(1)

@@ -1,9 +1,7 @@
 #!/usr/bin/env python3
 # Runs the built program, $PROGRAM, on a trip with far more legs, tanks and points in its envelope
 # than any real one.
-import json
-import os
-import subprocess
+from holdcheck import run
 
 LEGS = 2000
 TANKS = 100
@@ -38,11 +36,7 @@ def check(tank_kg, fuel_kg, max_takeoff_kg):
         "containers": {},
         "plan": {"fuel_kg": full, "stops": stops},
     }
-    for name, contents in files.items():
-        with open(name, "w") as file:
-            json.dump(contents, file)
-
-    return subprocess.run([os.environ["PROGRAM"], *files], capture_output=True, text=True)
+    return run(files)
 
 
 # Every takeoff is at the envelope's last point, and every landing at its first.
