@@ -1,24 +1,6 @@
 // These tests run the real main on a simulated machine.
-import server/scenarios { CommandResult, read_file, run_command, start_command, write_file }
-
-const aircraft_json: [u8] = embed "../example/aircraft.json"
-const segregation_json: [u8] = embed "../example/segregation.json"
-const containers_json: [u8] = embed "../example/containers.json"
-const plan_json: [u8] = embed "../example/plan.json"
-const unsafe_plan_json: [u8] = embed "../example/unsafe-plan.json"
-const flight_aircraft_json: [u8] = embed "../example/flight-aircraft.json"
-const flight_plan_json: [u8] = embed "../example/flight-plan.json"
-
-fn with_example(scene: fn()) {
-  files: List<(Str, [u8])> = [
-    ("aircraft", aircraft_json),
-    ("table", segregation_json),
-    ("containers", containers_json),
-    ("plan", plan_json),
-    ("unsafe", unsafe_plan_json),
-  ]
-  scenarios.run(main, autostart: false, files: files, scene)
-}
+import server/scenarios { CommandResult, run_command, start_command }
+import ./command { Files, arguments, example, flight_example }
 
 test "a safe plan exits with 0" with scenarios {
   stdout = """
@@ -34,9 +16,7 @@ test "a safe plan exits with 0" with scenarios {
     PASS: 7 stages checked, none failed
 
     """
-  with_example(() => {
-    expect run_command("aircraft table containers plan") == CommandResult { stdout }
-  })
+  expect example().check() == CommandResult { stdout }
 }
 
 test "an unsafe plan exits with 1" with scenarios {
@@ -54,30 +34,16 @@ test "an unsafe plan exits with 1" with scenarios {
     FAIL: 5 stages checked, 2 failed
 
     """
-  with_example(() => {
-    expect run_command("aircraft table containers unsafe") == CommandResult { exit_code: 1, stdout }
-  })
+  expect example("unsafe-plan.json").check() == CommandResult { exit_code: 1, stdout }
 }
 
 test "a report that can't be written exits with 2, whatever its verdict" with scenarios {
-  plan = each("plan", "unsafe")
-  with_example(() => {
-    command = start_command("aircraft table containers {plan}", has_piped_output: true)
-    command.close_output()
-    expect command.wait_for_exit(1s) == 2
-    expect command.stderr() == "holdcheck: the report is incomplete: standard output: it's closed\n"
+  example(each("plan.json", "unsafe-plan.json")).on_machine(() => {
+    process = start_command(arguments, has_piped_output: true)
+    process.close_output()
+    expect process.wait_for_exit(1s) == 2
+    expect process.stderr() == "holdcheck: the report is incomplete: standard output: it's closed\n"
   })
-}
-
-fn edit_file(file: Str, original: Str, replacement: Str) {
-  text = read_file(file) else panic("the example has that file")
-  write_file(file, text.replace(original, replacement))
-}
-
-// Runs the safe plan after one edit to one of its files.
-fn run_edited(file: Str, original: Str, replacement: Str) -> CommandResult {
-  edit_file(file, original, replacement)
-  run_command("aircraft table containers plan")
 }
 
 test "a missing weight or an unlisted class turns a safe plan into a failure" with scenarios {
@@ -85,18 +51,14 @@ test "a missing weight or an unlisted class turns a safe plan into a failure" wi
     (`"weight_kg": 1050, `, "", "step 0 (start): missing weight: MAIL at 11"),
     (`"5.1"`, `"5.2"`, "step 3 (FRA, load BLEACH at 12): unlisted class: BLEACH at 12"),
   )
-  with_example(() => {
-    outcome = run_edited("containers", original, replacement)
-    expect outcome.exit_code == 1 and outcome.stdout.contains(failure)
-  })
+  outcome = example().edited("containers", original, replacement).check()
+  expect outcome.exit_code == 1 and outcome.stdout.contains(failure)
 }
 
 test "a class that's given for each package counts once" with scenarios {
-  with_example(() => {
-    once = run_edited("containers", `["5.1"]`, `["7", "5.1"]`)
-    expect once.exit_code == 1
-    expect run_edited("containers", `["7", "5.1"]`, `["7", "5.1", "7", "5.1"]`) == once
-  })
+  once = example().edited("containers", `["5.1"]`, `["7", "5.1"]`).check()
+  expect once.exit_code == 1
+  expect example().edited("containers", `["5.1"]`, `["7", "5.1", "7", "5.1"]`).check() == once
 }
 
 test "a mistake in a file gets no verdict, and the message says where it is" with scenarios {
@@ -118,13 +80,12 @@ test "a mistake in a file gets no verdict, and the message says where it is" wit
     ("plan", "PAINT", "MAIL", ": step 2 (FRA, load MAIL at 41): container MAIL is already aboard"),
     ("plan", `"PARTS"}`, `"PAINT"}`, ": step 6 (LIS, unload PAINT): container PAINT isn't aboard"),
   )
-  with_example(() => {
-    expect run_edited(file, original, replacement)
-      == CommandResult { exit_code: 2, stderr: "holdcheck: {file}{message}\n" }
-  })
+  expect example().edited(file, original, replacement).check()
+    == CommandResult { exit_code: 2, stderr: "holdcheck: {file}{message}\n" }
 }
 
-fn expect_refusal(outcome: CommandResult, file: Str, ending: Str) {
+fn expect_mistake(files: Files, file: Str, ending: Str) {
+  outcome = files.check()
   expect outcome.exit_code == 2 and outcome.stdout == ""
   expect outcome.stderr.starts_with("holdcheck: {file}:") and outcome.stderr.ends_with("{ending}\n")
 }
@@ -146,9 +107,8 @@ test "an unload gives one container or a list of them, and a load gives one" wit
     ),
   )
   stderr = "holdcheck: plan:10: stops[1].steps[0]{message}\n"
-  with_example(() => {
-    expect run_edited("plan", paint, replacement) == CommandResult { exit_code: 2, stderr }
-  })
+  expect example().edited("plan", paint, replacement).check()
+    == CommandResult { exit_code: 2, stderr }
 }
 
 test "no limit, size or step is made up when its field is left out" with scenarios {
@@ -170,15 +130,12 @@ test "no limit, size or step is made up when its field is left out" with scenari
     ("plan", `"action": "load",`, "stops[0].steps[0].action"),
     ("plan", `, "position": "42"`, "stops[0].steps[0].position"),
   )
-  with_example(() => expect_refusal(run_edited(file, original, ""), file, " {field}: is needed"))
+  expect_mistake(example().edited(file, original, ""), file, " {field}: is needed")
 }
 
 test "a plan with no stops or no steps has to say so" with scenarios {
   (plan, field) = each((`{}`, "stops"), (`{"stops": [{"name": "FRA"}]}`, "stops[0].steps"))
-  with_example(() => {
-    write_file("plan", plan)
-    expect_refusal(run_command("aircraft table containers plan"), "plan", " {field}: is needed")
-  })
+  expect_mistake(example().having("plan", plan), "plan", " {field}: is needed")
 }
 
 test "no file can have a field that would be ignored" with scenarios {
@@ -188,9 +145,7 @@ test "no file can have a field that would be ignored" with scenarios {
     ("containers", `"classes"`, `"subsidiary": ["3"], "classes"`),
     ("plan", `"unload",`, `"unload", "position": "11",`),
   )
-  with_example(
-    () => expect_refusal(run_edited(file, original, replacement), file, "isn't allowed here")
-  )
+  expect_mistake(example().edited(file, original, replacement), file, "isn't allowed here")
 }
 
 test "a number is read up to the end of its range, and refused a step past it" with scenarios {
@@ -209,36 +164,22 @@ test "a number is read up to the end of its range, and refused a step past it" w
     ("table", "5.1", "3", "200000", "200000.001", distances, 1),
   )
   key = "\"{field}\": "
-  with_example(() => {
-    text = read_file(file) else panic("the example has that file")
-    expect run_edited(file, key + original, key + last).exit_code == exit_code
-    write_file(file, text)
-    expect_refusal(run_edited(file, key + original, key + past), file, "{field}: {message}")
-  })
+  expect example().edited(file, key + original, key + last).check().exit_code == exit_code
+  expect_mistake(example().edited(file, key + original, key + past), file, "{field}: {message}")
 }
 
 test "a name can't forge a line in the message for an impossible step" with scenarios {
   stderr = `holdcheck: plan: step 2 (FRA, load A\x0aPASS at 41): container A\x0aPASS isn't in the containers file`
-  with_example(() => {
-    expect run_edited("plan", "PAINT", `A\nPASS`)
-      == CommandResult { exit_code: 2, stderr: stderr + "\n" }
-  })
+  expect example().edited("plan", "PAINT", `A\nPASS`).check()
+    == CommandResult { exit_code: 2, stderr: stderr + "\n" }
 }
 
 test "a missing file or argument gets no verdict" with scenarios {
-  with_example(() => {
+  example().on_machine(() => {
     expect run_command("aircraft table containers x")
       == CommandResult { exit_code: 2, stderr: "holdcheck: x: no such file or folder\n" }
     expect run_command("aircraft table containers").exit_code == 2
     expect run_command("--help").stdout.contains("usage: holdcheck")
-  })
-}
-
-fn with_flight_example(scene: fn()) {
-  with_example(() => {
-    write_file("aircraft", flight_aircraft_json)
-    write_file("plan", flight_plan_json)
-    scene()
   })
 }
 
@@ -262,9 +203,7 @@ test "the example's trip with fuel passes" with scenarios {
     PASS: 13 stages checked, none failed
 
     """
-  with_flight_example(() => {
-    expect run_command("aircraft table containers plan") == CommandResult { stdout }
-  })
+  expect flight_example().check() == CommandResult { stdout }
 }
 
 test "no part of `flight` and no fuel is made up when its field is left out" with scenarios {
@@ -279,9 +218,7 @@ test "no part of `flight` and no fuel is made up when its field is left out" wit
     ("aircraft", `, "aft": 19.3`, "flight.envelope[1].aft"),
     ("plan", `, "fuel_kg": {"WING": 8000, "CENTER": 2000}`, "stops[0].steps[3].fuel_kg"),
   )
-  with_flight_example(() => {
-    expect_refusal(run_edited(file, original, ""), file, " {field}: is needed")
-  })
+  expect_mistake(flight_example().edited(file, original, ""), file, " {field}: is needed")
 }
 
 test "a mistake in `flight` or in a list of fuel gets no verdict" with scenarios {
@@ -319,7 +256,7 @@ test "a mistake in `flight` or in a list of fuel gets no verdict" with scenarios
       "stops[0].landing_fuel_kg is given, but this is the first stop",
     ),
   )
-  with_flight_example(() => expect_refusal(run_edited(file, original, replacement), file, message))
+  expect_mistake(flight_example().edited(file, original, replacement), file, message)
 }
 
 // The example's trip, as far as the end of its steps at FRA.
@@ -331,11 +268,6 @@ const loading_at_fra = `
     {"action": "fuel", "fuel_kg": {"WING": 8000, "CENTER": 2000}}
   ]}
   `
-
-fn run_plan(plan: Str) -> CommandResult {
-  write_file("plan", plan)
-  run_command("aircraft table containers plan")
-}
 
 test "a plan for one departure passes, but says that its takeoff wasn't checked" with scenarios {
   plan = `{"fuel_kg": {"WING": 1500, "CENTER": 0}, "stops": [` + loading_at_fra + "]}"
@@ -352,7 +284,7 @@ test "a plan for one departure passes, but says that its takeoff wasn't checked"
     PASS: 5 stages checked, none failed
 
     """
-  with_flight_example(() => { expect run_plan(plan) == CommandResult { stdout } })
+  expect flight_example().having("plan", plan).check() == CommandResult { stdout }
 }
 
 test "a trip that ends by taking on fuel is warned of its next takeoff" with scenarios {
@@ -384,9 +316,8 @@ test "a trip that ends by taking on fuel is warned of its next takeoff" with sce
     PASS: 10 stages checked, none failed
 
     """
-  with_flight_example(() => {
-    expect run_plan("{start}{loading_at_fra}, {lisbon}]}") == CommandResult { stdout }
-  })
+  plan = "{start}{loading_at_fra}, {lisbon}]}"
+  expect flight_example().having("plan", plan).check() == CommandResult { stdout }
 }
 
 test "a fuel step is checked only at its end, and a plan that fails is warned too" with scenarios {
@@ -410,21 +341,21 @@ test "a fuel step is checked only at its end, and a plan that fails is warned to
     FAIL: 4 stages checked, 1 failed
 
     """
-  with_flight_example(() => {
-    edit_file("aircraft", `"aft": 19.5`, `"aft": 18.98`)
-    write_file("containers", `{}`)
-    expect run_plan(plan) == CommandResult { exit_code: 1, stdout }
-  })
+  files = flight_example()
+    .edited("aircraft", `"aft": 19.5`, `"aft": 18.98`)
+    .having("containers", `{}`)
+    .having("plan", plan)
+  expect files.check() == CommandResult { exit_code: 1, stdout }
 }
 
-// Runs the example's trip, with full tanks just before FRA's own fuel step.
-fn run_overfueled() -> CommandResult {
+// The example's trip, with full tanks just before FRA's own fuel step.
+fn overfueled() -> Files {
   fueling = `{"action": "fuel", "fuel_kg": {"WING": 8000, "CENTER": 2000}}`
-  run_edited("plan", fueling, "{fueling.replace("2000", "4000")}, {fueling}")
+  flight_example().edited("plan", fueling, "{fueling.replace("2000", "4000")}, {fueling}")
 }
 
-fn give_ramp_limit(value: Str) {
-  edit_file("aircraft", `"envelope"`, "\"max_ramp_kg\": {value}, \"envelope\"")
+fn with_ramp_limit(files: Files, value: Str) -> Files {
+  files.edited("aircraft", `"envelope"`, "\"max_ramp_kg\": {value}, \"envelope\"")
 }
 
 fn overfueled_table(result: Str) -> Text {
@@ -456,20 +387,14 @@ test "too much weight on the ground fails, even if it's drained before takeoff" 
     FAIL: 14 stages checked, 1 failed
 
     """
-  is_limit_null = each(false, true)
-  with_flight_example(() => {
-    if is_limit_null { give_ramp_limit("null") }
-    expect run_overfueled() == CommandResult { exit_code: 1, stdout }
-  })
+  files = each(overfueled(), with_ramp_limit(overfueled(), "null"))
+  expect files.check() == CommandResult { exit_code: 1, stdout }
 }
 
 test "the aircraft may be exactly at a ramp limit of its own, but not a gram over" with scenarios {
   stdout = overfueled_table("ok") + "\nPASS: 14 stages checked, none failed\n"
-  with_flight_example(() => {
-    give_ramp_limit("51610.5")
-    expect run_overfueled() == CommandResult { stdout }
-    expect run_edited("aircraft", "51610.5", "51610.499").exit_code == 1
-  })
+  expect with_ramp_limit(overfueled(), "51610.5").check() == CommandResult { stdout }
+  expect with_ramp_limit(overfueled(), "51610.499").check().exit_code == 1
 }
 
 test "a ramp limit below the takeoff's holds from the start, and its line is last" with scenarios {
@@ -489,11 +414,10 @@ test "a ramp limit below the takeoff's holds from the start, and its line is las
     FAIL: 1 stage checked, 1 failed
 
     """
-  with_flight_example(() => {
-    edit_file("aircraft", `"forward": 18.2`, `"forward": 18.65`)
-    give_ramp_limit("49049.999")
-    expect run_plan(plan) == CommandResult { exit_code: 1, stdout }
-  })
+  files = with_ramp_limit(flight_example(), "49049.999")
+    .edited("aircraft", `"forward": 18.2`, `"forward": 18.65`)
+    .having("plan", plan)
+  expect files.check() == CommandResult { exit_code: 1, stdout }
 }
 
 test "an unlisted class has just its own line, and hides no other failure" with scenarios {
@@ -516,10 +440,10 @@ test "an unlisted class has just its own line, and hides no other failure" with 
     FAIL: 1 stage checked, 1 failed
 
     """
-  with_example(() => {
-    edit_file("table", `, "8": 1`, "")
-    edit_file("containers", `[]},` + "\n  \"PARTS\"", `["9"]},` + "\n  \"PARTS\"")
-    edit_file("containers", `["8", "3"]`, `["8", "3", "9"]`)
-    expect run_plan(plan) == CommandResult { exit_code: 1, stdout }
-  })
+  files = example()
+    .edited("table", `, "8": 1`, "")
+    .edited("containers", `[]},` + "\n  \"PARTS\"", `["9"]},` + "\n  \"PARTS\"")
+    .edited("containers", `["8", "3"]`, `["8", "3", "9"]`)
+    .having("plan", plan)
+  expect files.check() == CommandResult { exit_code: 1, stdout }
 }
