@@ -67,3 +67,68 @@ pub fn Files.check(self) -> CommandResult {
   @on_machine(() => { outcome = run_command(arguments) })
   outcome else panic("the command was run")
 }
+
+const freighter_hold = `
+  "weight_kg": 40000, "cg_m": 19, "cg_range_m": {"forward": 18.4, "aft": 19.6},
+  "positions": {
+    "11": {"max_weight_kg": 3000, "arm_m": 10,
+      "space_m": {"x": {"from": 9, "to": 11}, "y": {"from": -1, "to": 1}, "z": {"from": 0, "to": 2}}},
+    "12": {"max_weight_kg": 3000, "arm_m": 12,
+      "space_m": {"x": {"from": 11, "to": 13}, "y": {"from": -1, "to": 1}, "z": {"from": 0, "to": 2}}},
+    "31": {"max_weight_kg": 3000, "arm_m": 26,
+      "space_m": {"x": {"from": 25, "to": 27}, "y": {"from": -1, "to": 1}, "z": {"from": 0, "to": 2}}},
+    "41": {"max_weight_kg": 3000, "arm_m": 30,
+      "space_m": {"x": {"from": 29, "to": 31}, "y": {"from": -1, "to": 1}, "z": {"from": 0, "to": 2}}}
+  }
+  `
+
+const freighter_flight = `
+  "flight": {
+    "tanks": {
+      "WING": {"max_weight_kg": 8000, "arm_m": 19},
+      "CENTER": {"max_weight_kg": 4000, "arm_m": 17.8}
+    },
+    "max_zero_fuel_kg": 44000, "max_takeoff_kg": 54000, "max_landing_kg": 48000,
+    "envelope": [
+      {"weight_kg": 40000, "forward": 18.6, "aft": 19.1},
+      {"weight_kg": 48000, "forward": 18.6, "aft": 19.5},
+      {"weight_kg": 54000, "forward": 18.9, "aft": 19.2}
+    ]
+  }
+  `
+
+pub fn json_object(members: [Text]) -> Text { "\{" + members.join(", ") + "}" }
+
+// One member of a containers file. It fits any of the freighter's positions.
+pub fn container_json(name: Str, weight: Str, classes: Str = "[]") -> Text {
+  size = `"size_m": {"length": 1.5, "width": 2, "height": 1.6}`
+  "\"{name}\": " + json_object(["\"weight_kg\": {weight}", size, "\"classes\": {classes}"])
+}
+
+// An aircraft of round numbers, for tests that have to meet several limits exactly.
+pub fn freighter(containers: [Text], plan: Str, has_flight: Bool) -> Files {
+  var aircraft: List<Text> = [freighter_hold]
+  if has_flight { aircraft.push(freighter_flight) }
+
+  table = `{"separation_m": {"3": {"3": 0, "5.1": 3}, "5.1": {"5.1": 0}}}`
+  files_of(json_object(aircraft), table, json_object(containers), plan)
+}
+
+// From FRA to LIS, with the freighter exactly at its weight limits and on its envelope.
+pub fn full_freighter(landing_fuel: Str = `{"WING": 4000, "CENTER": 0}`) -> Files {
+  plan = `
+    {"fuel_kg": {"WING": 0, "CENTER": 0}, "stops": [
+      {"name": "FRA", "steps": [
+        {"action": "load", "container": "MAIL", "position": "11"},
+        {"action": "load", "container": "PARTS", "position": "41"},
+        {"action": "fuel", "fuel_kg": {"WING": 8000, "CENTER": 2000}}
+      ]},
+      {"name": "LIS", "landing_fuel_kg": LANDING, "steps": [
+        {"action": "unload", "container": "MAIL"},
+        {"action": "unload", "container": "PARTS"}
+      ]}
+    ]}
+    `
+  containers = [container_json("MAIL", "1540"), container_json("PARTS", "2460")]
+  freighter(containers, plan.replace("LANDING", landing_fuel), has_flight: true)
+}

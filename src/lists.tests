@@ -1,42 +1,6 @@
 // The cases that came with the ticket for lists of containers, run through the real main.
-import server/scenarios { CommandResult, run_command }
-import ./main
-
-const hold = `
-  "weight_kg": 40000, "cg_m": 19, "cg_range_m": {"forward": 18.6, "aft": 19.4},
-  "positions": {
-    "11": {"max_weight_kg": 3000, "arm_m": 10,
-      "space_m": {"x": {"from": 9, "to": 11}, "y": {"from": -1, "to": 1}, "z": {"from": 0, "to": 2}}},
-    "12": {"max_weight_kg": 3000, "arm_m": 12,
-      "space_m": {"x": {"from": 11, "to": 13}, "y": {"from": -1, "to": 1}, "z": {"from": 0, "to": 2}}},
-    "31": {"max_weight_kg": 3000, "arm_m": 26,
-      "space_m": {"x": {"from": 25, "to": 27}, "y": {"from": -1, "to": 1}, "z": {"from": 0, "to": 2}}},
-    "41": {"max_weight_kg": 3000, "arm_m": 30,
-      "space_m": {"x": {"from": 29, "to": 31}, "y": {"from": -1, "to": 1}, "z": {"from": 0, "to": 2}}}
-  }
-  `
-
-const flight = `
-  "flight": {
-    "tanks": {"WING": {"max_weight_kg": 8000, "arm_m": 19}},
-    "max_zero_fuel_kg": 46000, "max_takeoff_kg": 54000, "max_landing_kg": 50000,
-    "envelope": [
-      {"weight_kg": 40000, "forward": 18.7, "aft": 19.3},
-      {"weight_kg": 54000, "forward": 18.8, "aft": 19.2}
-    ]
-  }
-  `
-
-const segregation = `{"separation_m": {"3": {"3": 0, "5.1": 3}, "5.1": {"5.1": 0}}}`
-
-const containers = `
-  {
-    "MAIL": {"weight_kg": 1500, "size_m": {"length": 1.5, "width": 2, "height": 1.6}, "classes": []},
-    "BLEACH": {"weight_kg": 600, "size_m": {"length": 1.5, "width": 2, "height": 1.6}, "classes": ["5.1"]},
-    "PAINT": {"weight_kg": 500, "size_m": {"length": 1.5, "width": 2, "height": 1.6}, "classes": ["3"]},
-    "PARTS": {"weight_kg": 1600, "size_m": {"length": 1.5, "width": 2, "height": 1.6}, "classes": []}
-  }
-  `
+import server/scenarios { CommandResult }
+import ./command { Files, container_json, freighter, json_object }
 
 const full_hold = `
   "aboard": [
@@ -45,39 +9,37 @@ const full_hold = `
   ]
   `
 
-fn object(members: [Text]) -> Text { "\{" + members.join(", ") + "}" }
-
-fn unload(names: [Text]) -> Text {
-  list = names.map(name => "\"{name}\"").join(", ")
-  object([`"action": "unload"`, "\"containers\": [{list}]"])
-}
-
-// A plan with one stop, on one line.
-fn at_lisbon(steps: [Text], aboard: Str = full_hold) -> Text {
-  stop = object([`"name": "LIS"`, "\"steps\": [{steps.join(", ")}]"])
-  object([aboard.replace("\n", " "), "\"stops\": [{stop}]"])
-}
-
-fn expect_outcome(aircraft: [Text], plan: Str, outcome: CommandResult) {
-  aircraft_text = object(aircraft)
-  files: List<(Str, [u8])> = [
-    ("aircraft", aircraft_text.bytes),
-    ("table", segregation.bytes),
-    ("containers", containers.bytes),
-    ("plan", plan.bytes),
+// The freighter with four containers, and a range that's narrow enough for them to tip it.
+fn narrow_freighter(plan: Str, has_flight: Bool) -> Files {
+  containers = [
+    container_json("MAIL", "1500"),
+    container_json("BLEACH", "600", `["5.1"]`),
+    container_json("PAINT", "500", `["3"]`),
+    container_json("PARTS", "1600"),
   ]
-  scenarios.run(main.main, autostart: false, files: files, () => {
-    expect run_command("aircraft table containers plan") == outcome
-  })
+  freighter(containers, plan, has_flight)
+    .edited("aircraft", `18.4, "aft": 19.6`, `18.6, "aft": 19.4`)
+}
+
+fn unload_json(names: [Text]) -> Text {
+  list = names.map(name => "\"{name}\"").join(", ")
+  json_object([`"action": "unload"`, "\"containers\": [{list}]"])
+}
+
+// The plan has one stop, and is on one line.
+fn at_lisbon(steps: [Text], aboard: Str = full_hold) -> Files {
+  stop = json_object([`"name": "LIS"`, "\"steps\": [{steps.join(", ")}]"])
+  plan = json_object([aboard.replace("\n", " "), "\"stops\": [{stop}]"])
+  narrow_freighter(plan, has_flight: false)
 }
 
 test "a list is one step of a trip, and leaves the fuel as it was" with scenarios {
   stops = `
     "stops": [
       {"name": "FRA", "steps": []},
-      {"name": "LIS", "landing_fuel_kg": {"WING": 4500},
+      {"name": "LIS", "landing_fuel_kg": {"WING": 4500, "CENTER": 0},
        "steps": [{"action": "unload", "containers": ["PAINT", "BLEACH"]}]},
-      {"name": "FNC", "landing_fuel_kg": {"WING": 2000},
+      {"name": "FNC", "landing_fuel_kg": {"WING": 2000, "CENTER": 0},
        "steps": [{"action": "unload", "containers": ["PARTS", "MAIL"]}]}
     ]
     `
@@ -94,15 +56,18 @@ test "a list is one step of a trip, and leaves the fuel as it was" with scenario
     PASS: 7 stages checked, none failed
 
     """
-  plan = object([`"fuel_kg": {"WING": 7000}`, full_hold, stops])
-  expect_outcome([hold, flight], plan, CommandResult { stdout })
+  plan = json_object([`"fuel_kg": {"WING": 7000, "CENTER": 0}`, full_hold, stops])
+  files = narrow_freighter(plan, has_flight: true)
+    .edited("aircraft", `"max_zero_fuel_kg": 44000`, `"max_zero_fuel_kg": 46000`)
+    .edited("aircraft", `"max_landing_kg": 48000`, `"max_landing_kg": 50000`)
+  expect files.check() == CommandResult { stdout }
 }
 
 test "a listed container may come back, and a list of one reads as its name" with scenarios {
-  plan = at_lisbon([
-    unload(["BLEACH", "PAINT", "PARTS"]),
+  files = at_lisbon([
+    unload_json(["BLEACH", "PAINT", "PARTS"]),
     `{"action": "load", "container": "PAINT", "position": "41"}`,
-    unload(["MAIL"]),
+    unload_json(["MAIL"]),
     `{"action": "unload", "container": "PAINT"}`,
   ])
   stdout = """
@@ -116,11 +81,11 @@ test "a listed container may come back, and a list of one reads as its name" wit
     PASS: 5 stages checked, none failed
 
     """
-  expect_outcome([hold], plan, CommandResult { stdout })
+  expect files.check() == CommandResult { stdout }
 }
 
 test "a list that leaves the aircraft out of balance fails" with scenarios {
-  plan = at_lisbon([unload(["PAINT", "BLEACH", "MAIL"]), unload(["PARTS"])])
+  files = at_lisbon([unload_json(["PAINT", "BLEACH", "MAIL"]), unload_json(["PARTS"])])
   stdout = """
     Step  Stop  Action               CG (m)  Result
        0        start                19.077  ok
@@ -132,7 +97,7 @@ test "a list that leaves the aircraft out of balance fails" with scenarios {
     FAIL: 3 stages checked, 1 failed
 
     """
-  expect_outcome([hold], plan, CommandResult { exit_code: 1, stdout })
+  expect files.check() == CommandResult { exit_code: 1, stdout }
 }
 
 test "a list that ends a failure passes" with scenarios {
@@ -153,26 +118,26 @@ test "a list that ends a failure passes" with scenarios {
     FAIL: 2 stages checked, 1 failed
 
     """
-  plan = at_lisbon([unload(["PAINT", "BLEACH"])], aboard)
-  expect_outcome([hold], plan, CommandResult { exit_code: 1, stdout })
+  files = at_lisbon([unload_json(["PAINT", "BLEACH"])], aboard)
+  expect files.check() == CommandResult { exit_code: 1, stdout }
 }
 
 test "an impossible list, or a mistake in one, gets no verdict" with scenarios {
   (steps, message): (List<Text>, Str) = each(
     (
-      [unload(["PAINT"]), unload(["BLEACH", "PAINT", "PARTS"])],
+      [unload_json(["PAINT"]), unload_json(["BLEACH", "PAINT", "PARTS"])],
       " step 2 (LIS, unload 3 containers): container PAINT isn't aboard",
     ),
     (
-      [unload(["BLEACH", "PAINT", "BLEACH"])],
+      [unload_json(["BLEACH", "PAINT", "BLEACH"])],
       " step 1 (LIS, unload 3 containers): container BLEACH isn't aboard",
     ),
-    ([unload([])], "1: stops[0].steps[0].containers: needs one or more names"),
+    ([unload_json([])], "1: stops[0].steps[0].containers: needs one or more names"),
     (
       [`{"action": "unload", "containers": ["PAINT"], "container": "BLEACH"}`],
       "1: stops[0].steps[0]: can't have both `container` and `containers`",
     ),
   )
   stderr = "holdcheck: plan:{message}\n"
-  expect_outcome([hold], at_lisbon(steps), CommandResult { exit_code: 2, stderr })
+  expect at_lisbon(steps).check() == CommandResult { exit_code: 2, stderr }
 }

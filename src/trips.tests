@@ -1,76 +1,6 @@
 // The cases that came with the ticket for flights, run through the real main.
-import server/scenarios { CommandResult, run_command }
-import ./main
-
-const hold = `
-  "weight_kg": 40000, "cg_m": 19, "cg_range_m": {"forward": 18.4, "aft": 19.6},
-  "positions": {
-    "11": {"max_weight_kg": 3000, "arm_m": 10,
-      "space_m": {"x": {"from": 9, "to": 11}, "y": {"from": -1, "to": 1}, "z": {"from": 0, "to": 2}}},
-    "12": {"max_weight_kg": 3000, "arm_m": 12,
-      "space_m": {"x": {"from": 11, "to": 13}, "y": {"from": -1, "to": 1}, "z": {"from": 0, "to": 2}}},
-    "41": {"max_weight_kg": 3000, "arm_m": 30,
-      "space_m": {"x": {"from": 29, "to": 31}, "y": {"from": -1, "to": 1}, "z": {"from": 0, "to": 2}}}
-  }
-  `
-
-const flight = `
-  "flight": {
-    "tanks": {
-      "WING": {"max_weight_kg": 8000, "arm_m": 19},
-      "CENTER": {"max_weight_kg": 4000, "arm_m": 17.8}
-    },
-    "max_zero_fuel_kg": 44000, "max_takeoff_kg": 54000, "max_landing_kg": 48000,
-    "envelope": [
-      {"weight_kg": 40000, "forward": 18.6, "aft": 19.1},
-      {"weight_kg": 48000, "forward": 18.6, "aft": 19.5},
-      {"weight_kg": 54000, "forward": 18.9, "aft": 19.2}
-    ]
-  }
-  `
-
-const segregation = `{"separation_m": {"3": {"3": 0, "5.1": 3}, "5.1": {"5.1": 0}}}`
-
-fn object(members: [Text]) -> Text { "\{" + members.join(", ") + "}" }
-
-fn container(name: Str, weight: Str, classes: Str = "[]") -> Text {
-  size = `"size_m": {"length": 1.5, "width": 2, "height": 1.6}`
-  "\"{name}\": " + object(["\"weight_kg\": {weight}", size, "\"classes\": {classes}"])
-}
-
-fn mail_and_parts(parts_kg: Str = "2460") -> List<Text> {
-  [container("MAIL", "1540"), container("PARTS", parts_kg)]
-}
-
-fn one_leg(landing_fuel: Str = `{"WING": 4000, "CENTER": 0}`) -> Text {
-  plan = `
-    {"fuel_kg": {"WING": 0, "CENTER": 0}, "stops": [
-      {"name": "FRA", "steps": [
-        {"action": "load", "container": "MAIL", "position": "11"},
-        {"action": "load", "container": "PARTS", "position": "41"},
-        {"action": "fuel", "fuel_kg": {"WING": 8000, "CENTER": 2000}}
-      ]},
-      {"name": "LIS", "landing_fuel_kg": LANDING, "steps": [
-        {"action": "unload", "container": "MAIL"},
-        {"action": "unload", "container": "PARTS"}
-      ]}
-    ]}
-    `
-  plan.replace("LANDING", landing_fuel)
-}
-
-fn expect_outcome(aircraft: [Text], containers: [Text], plan: Str, outcome: CommandResult) {
-  texts = [object(aircraft), object(containers)]
-  files: List<(Str, [u8])> = [
-    ("aircraft", texts[0].bytes),
-    ("table", segregation.bytes),
-    ("containers", texts[1].bytes),
-    ("plan", plan.bytes),
-  ]
-  scenarios.run(main.main, autostart: false, files: files, () => {
-    expect run_command("aircraft table containers plan") == outcome
-  })
-}
+import server/scenarios { CommandResult }
+import ./command { container_json, freighter, full_freighter }
 
 test "a flight that's exactly at its limits passes" with scenarios {
   stdout = """
@@ -87,7 +17,7 @@ test "a flight that's exactly at its limits passes" with scenarios {
     PASS: 8 stages checked, none failed
 
     """
-  expect_outcome([hold, flight], mail_and_parts(), one_leg(), CommandResult { stdout })
+  expect full_freighter().check() == CommandResult { stdout }
 }
 
 test "unloading is checked with the fuel that's left on landing" with scenarios {
@@ -107,8 +37,8 @@ test "unloading is checked with the fuel that's left on landing" with scenarios 
     FAIL: 8 stages checked, 1 failed
 
     """
-  plan = one_leg(`{"WING": 2000, "CENTER": 0}`)
-  expect_outcome([hold, flight], mail_and_parts(), plan, CommandResult { exit_code: 1, stdout })
+  files = full_freighter(`{"WING": 2000, "CENTER": 0}`)
+  expect files.check() == CommandResult { exit_code: 1, stdout }
 }
 
 test "one more gram fails every state" with scenarios {
@@ -133,8 +63,8 @@ test "one more gram fails every state" with scenarios {
     FAIL: 8 stages checked, 3 failed
 
     """
-  containers = mail_and_parts("2460.001")
-  expect_outcome([hold, flight], containers, one_leg(), CommandResult { exit_code: 1, stdout })
+  files = full_freighter().edited("containers", "2460", "2460.001")
+  expect files.check() == CommandResult { exit_code: 1, stdout }
 }
 
 test "each leg of a trip is checked with its own fuel" with scenarios {
@@ -166,8 +96,9 @@ test "each leg of a trip is checked with its own fuel" with scenarios {
     FAIL: 9 stages checked, 1 failed
 
     """
-  containers = [container("MAIL", "1500")]
-  expect_outcome([hold, flight], containers, plan, CommandResult { exit_code: 1, stdout })
+  containers = [container_json("MAIL", "1500")]
+  files = freighter(containers, plan, has_flight: true)
+  expect files.check() == CommandResult { exit_code: 1, stdout }
 }
 
 test "the rules for cargo hold at takeoff and landing" with scenarios {
@@ -203,8 +134,12 @@ test "the rules for cargo hold at takeoff and landing" with scenarios {
     FAIL: 6 stages checked, 3 failed
 
     """
-  containers = [container("PAINT", "null", `["3"]`), container("BLEACH", "600", `["5.1"]`)]
-  expect_outcome([hold, flight], containers, plan, CommandResult { exit_code: 1, stdout })
+  containers = [
+    container_json("PAINT", "null", `["3"]`),
+    container_json("BLEACH", "600", `["5.1"]`),
+  ]
+  files = freighter(containers, plan, has_flight: true)
+  expect files.check() == CommandResult { exit_code: 1, stdout }
 }
 
 test "a landing that omits a tank or gains fuel gets no verdict" with scenarios {
@@ -213,8 +148,7 @@ test "a landing that omits a tank or gains fuel gets no verdict" with scenarios 
     (`{"WING": 6000.001, "CENTER": 4000}`, "totals 10000.001 kg, more than the takeoff's 10000 kg"),
   )
   stderr = "holdcheck: plan: step 5 (LIS, landing): landing_fuel_kg {reason}\n"
-  plan = one_leg(landing_fuel)
-  expect_outcome([hold, flight], mail_and_parts(), plan, CommandResult { exit_code: 2, stderr })
+  expect full_freighter(landing_fuel).check() == CommandResult { exit_code: 2, stderr }
 }
 
 test "without `flight`, there are no legs and no weights" with scenarios {
@@ -241,5 +175,6 @@ test "without `flight`, there are no legs and no weights" with scenarios {
     PASS: 5 stages checked, none failed
 
     """
-  expect_outcome([hold], mail_and_parts(), plan, CommandResult { stdout })
+  containers = [container_json("MAIL", "1540"), container_json("PARTS", "2460")]
+  expect freighter(containers, plan, has_flight: false).check() == CommandResult { stdout }
 }
