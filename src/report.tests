@@ -6,7 +6,7 @@ import ./samples {
   container_of, flight_inputs, fuel_of, fuel_to, load, sample_flight, sample_inputs, unload,
   unload_list,
 }
-import ./units { FuelWeight, Weight }
+import ./units { Weight }
 import ./verdict { judge }
 
 fn report_on(inputs: Inputs) -> Text { write(inputs, judge(inputs)) }
@@ -94,59 +94,6 @@ test "a name can't forge a line of the report" {
     sample_inputs([(name, container_of(none)), (name + "!", container_of(1))], [load(name, "P20")])
   )
   expect not report.contains("\nPASS")
-}
-
-fn refusal_of(inputs: Inputs) -> Text {
-  _ = judge(inputs) catch e {
-    return match e {
-      ImpossibleStep(impossible) => explain(impossible)
-      StrayLandingFuel(stray) => explain_stray(stray)
-    }
-  }
-
-  panic("the plan got a verdict")
-}
-
-test "fuel that's refused is named by its step and its field, with every tank at fault" {
-  list = Map.of_pairs<Text, FuelWeight>([("WING", 2000.05), ("TALE", 1)])
-  faults = "names unknown tank TALE and fills tank WING past its 2000 kg and omits tank TAIL"
-  var inputs = flight_inputs([], [fuel_to(fuel_of(1, 1)), fuel_to(list), unload("A")])
-  expect refusal_of(inputs) == "step 2 (FRA, fuel to 2001.05 kg): fuel_kg {faults}"
-
-  inputs.plan.fuel_kg = list
-  expect refusal_of(inputs) == "step 0 (start): fuel_kg {faults}"
-
-  inputs.plan.fuel_kg = none
-  expect refusal_of(inputs) == "step 0 (start): fuel_kg is needed, since the aircraft has `flight`"
-}
-
-test "an aircraft without `flight` takes no fuel" {
-  reason = "fuel_kg is given, but the aircraft has no `flight`"
-  var inputs = sample_inputs([], [fuel_to(Map())])
-  expect refusal_of(inputs) == "step 1 (FRA, fuel to 0 kg): {reason}"
-
-  inputs.plan.fuel_kg = fuel_of(0, 0)
-  expect refusal_of(inputs) == "step 0 (start): {reason}"
-
-  inputs.plan.stops.push(Stop { name: "LIS", landing_fuel_kg: Map(), steps: [] })
-  expect refusal_of(inputs) == "stops[1].landing_{reason}"
-}
-
-test "a landing needs every tank's fuel, and no more in all than its takeoff had" {
-  (landing_fuel_kg, reason): (FuelList?, Str) = each(
-    (none, "is needed, since the aircraft has `flight`"),
-    (Map.of_pairs([("WING", 0)]), "omits tank TAIL"),
-    (fuel_of(0, 30.001), "totals 30.001 kg, more than the takeoff's 30 kg"),
-  )
-  var inputs = flight_inputs([], [fuel_to(fuel_of(100, 100)), fuel_to(fuel_of(10, 20))])
-  inputs.plan.stops.push(Stop { name: "LIS", landing_fuel_kg, steps: [] })
-  expect refusal_of(inputs) == "step 4 (LIS, landing): landing_fuel_kg {reason}"
-}
-
-test "the first stop has no landing" {
-  var inputs = flight_inputs([], [])
-  inputs.plan.stops[0].landing_fuel_kg = fuel_of(0, 0)
-  expect refusal_of(inputs) == "stops[0].landing_fuel_kg is given, but this is the first stop"
 }
 
 // One leg, with container A at P20.

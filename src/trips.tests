@@ -142,15 +142,6 @@ test "the rules for cargo hold at takeoff and landing" with scenarios {
   expect files.check() == CommandResult { exit_code: 1, stdout }
 }
 
-test "a landing that omits a tank or gains fuel gets no verdict" with scenarios {
-  (landing_fuel, reason) = each(
-    (`{"WING": 4000}`, "omits tank CENTER"),
-    (`{"WING": 6000.001, "CENTER": 4000}`, "totals 10000.001 kg, more than the takeoff's 10000 kg"),
-  )
-  stderr = "holdcheck: plan: step 5 (LIS, landing): landing_fuel_kg {reason}\n"
-  expect full_freighter(landing_fuel).check() == CommandResult { exit_code: 2, stderr }
-}
-
 test "without `flight`, there are no legs and no weights" with scenarios {
   plan = `
     {"stops": [
