@@ -132,3 +132,7 @@ pub fn full_freighter(landing_fuel: Str = `{"WING": 4000, "CENTER": 0}`) -> File
   containers = [container_json("MAIL", "1540"), container_json("PARTS", "2460")]
   freighter(containers, plan.replace("LANDING", landing_fuel), has_flight: true)
 }
+
+pub fn Files.with_ramp_limit(self, value: Str) -> Files {
+  @edited("aircraft", `"envelope"`, "\"max_ramp_kg\": {value}, \"envelope\"")
+}

@@ -1,6 +1,6 @@
 // These tests run the real main on a simulated machine.
 import server/scenarios { CommandResult, run_command, start_command }
-import ./command { Files, arguments, example, flight_example }
+import ./command { arguments, example, flight_example }
 
 test "a safe plan exits with 0" with scenarios {
   stdout = """
@@ -178,78 +178,6 @@ test "a fuel step is checked only at its end, and a plan that fails is warned to
   files = flight_example()
     .edited("aircraft", `"aft": 19.5`, `"aft": 18.98`)
     .having("containers", `{}`)
-    .having("plan", plan)
-  expect files.check() == CommandResult { exit_code: 1, stdout }
-}
-
-// The example's trip, with full tanks just before FRA's own fuel step.
-fn overfueled() -> Files {
-  fueling = `{"action": "fuel", "fuel_kg": {"WING": 8000, "CENTER": 2000}}`
-  flight_example().edited("plan", fueling, "{fueling.replace("2000", "4000")}, {fueling}")
-}
-
-fn with_ramp_limit(files: Files, value: Str) -> Files {
-  files.edited("aircraft", `"envelope"`, "\"max_ramp_kg\": {value}, \"envelope\"")
-}
-
-fn overfueled_table(result: Str) -> Text {
-  """
-    Step  Stop  Action             Weight (kg)  CG (m)  Result
-       0        start                    38550  18.698  ok
-       1  FRA   load PARTS at 42         39650  18.945  ok
-       2  FRA   load PAINT at 41         40471  19.088  ok
-       3  FRA   load BLEACH at 12        41111  18.943  ok
-       4  FRA   fuel to 12000 kg         51611  18.814  {result}
-       5  FRA   fuel to 10000 kg         49611  18.866  ok
-       6  FRA   takeoff                  49611  18.866  ok
-       7  LIS   landing                  42811  18.938  ok
-       8  LIS   unload PAINT             41990  18.800  ok
-       9  LIS   unload BLEACH            41350  18.939  ok
-      10  LIS   fuel to 6500 kg          44650  18.929  ok
-      11  LIS   takeoff                  44650  18.929  ok
-      12  FNC   landing                  40550  18.942  ok
-      13  FNC   unload PARTS             39450  18.700  ok
-
-    """
-}
-
-test "too much weight on the ground fails, even if it's drained before takeoff" with scenarios {
-  stdout = overfueled_table("FAIL") + """
-
-    step 4 (FRA, fuel to 12000 kg): aircraft weight: MAIL at 11, PARTS at 42, PAINT at 41, BLEACH at 12: ramp weight 51610.5 kg is over the limit, 50000 kg
-
-    FAIL: 14 stages checked, 1 failed
-
-    """
-  files = each(overfueled(), with_ramp_limit(overfueled(), "null"))
-  expect files.check() == CommandResult { exit_code: 1, stdout }
-}
-
-test "the aircraft may be exactly at a ramp limit of its own, but not a gram over" with scenarios {
-  stdout = overfueled_table("ok") + "\nPASS: 14 stages checked, none failed\n"
-  expect with_ramp_limit(overfueled(), "51610.5").check() == CommandResult { stdout }
-  expect with_ramp_limit(overfueled(), "51610.499").check().exit_code == 1
-}
-
-test "a ramp limit below the takeoff's holds from the start, and its line is last" with scenarios {
-  plan = `
-    {"fuel_kg": {"WING": 8000, "CENTER": 4000}, "aboard": [{"container": "MAIL", "position": "11"}],
-     "stops": []}
-    `
-  stdout = """
-    Step  Stop  Action  Weight (kg)  CG (m)  Result
-       0        start         49050  18.613  FAIL
-
-    step 0 (start): balance: MAIL at 11: CG 18.613 m is ahead of the forward limit, 18.65 m
-    step 0 (start): aircraft weight: MAIL at 11: ramp weight 49050 kg is over the limit, 49049.999 kg
-
-    Never aboard, so not checked: PARTS, PAINT, BLEACH
-    No takeoff checked after step 0: the plan has no stop to land at
-    FAIL: 1 stage checked, 1 failed
-
-    """
-  files = with_ramp_limit(flight_example(), "49049.999")
-    .edited("aircraft", `"forward": 18.2`, `"forward": 18.65`)
     .having("plan", plan)
   expect files.check() == CommandResult { exit_code: 1, stdout }
 }

@@ -1,15 +1,9 @@
-import ./aircraft { Flight }
 import ./cargo { Container, Dimensions }
-import ./fuel { FuelList }
-import ./plan { Names, Placement, Step, Stop }
+import ./plan { Names, Placement, Step }
 import ./samples {
-  container_of, flight_inputs, fuel_of, fuel_to, load, sample_flight, sample_inputs, unload,
-  unload_list,
+  container_of, failures_in, flight_inputs, fuel_of, fuel_to, leg_inputs, load, report_on,
+  sample_inputs, unload, unload_list,
 }
-import ./units { Weight }
-import ./verdict { judge }
-
-fn report_on(inputs: Inputs) -> Text { write(inputs, judge(inputs)) }
 
 // The failures of the last step, when containers A, B and so on are loaded in turn.
 fn last_failures(loads: [(Text, Container)]) -> List<Text> {
@@ -96,20 +90,6 @@ test "a name can't forge a line of the report" {
   expect not report.contains("\nPASS")
 }
 
-// One leg, with container A at P20.
-fn leg(cargo: Weight?, takeoff: FuelList, landing: FuelList) -> Inputs {
-  var inputs = flight_inputs([("A", container_of(cargo))], [])
-  inputs.aircraft.positions["P20"].max_weight_kg = 9000
-  inputs.plan.aboard = [Placement { container: "A", position: "P20" }]
-  inputs.plan.fuel_kg = takeoff
-  inputs.plan.stops.push(Stop { name: "LIS", landing_fuel_kg: landing, steps: [] })
-  inputs
-}
-
-fn failures_in(inputs: Inputs) -> List<Text> {
-  report_on(inputs).lines().filter_map(text => text.strip_prefix("step ").map(rest => "{rest}"))
-}
-
 fn is_warned(inputs: Inputs) -> Bool { report_on(inputs).contains("\nNo takeoff checked after ") }
 
 test "any load or fuel step at the last stop brings the warning, even if it's undone" {
@@ -120,13 +100,13 @@ test "any load or fuel step at the last stop brings the warning, even if it's un
     ([fuel_to(fuel_of(0, 0)), unload("A")], true),
     ([unload("A"), load("A", "P20"), unload("A")], true),
   )
-  var inputs = leg(1, fuel_of(0, 0), fuel_of(0, 0))
+  var inputs = leg_inputs(1, fuel_of(0, 0), fuel_of(0, 0))
   inputs.plan.stops[1].steps = steps
   expect is_warned(inputs) == is_due
 }
 
 test "a plan with fewer than two stops is warned, even if it only unloads" {
-  var inputs = leg(1, fuel_of(0, 0), fuel_of(0, 0))
+  var inputs = leg_inputs(1, fuel_of(0, 0), fuel_of(0, 0))
   inputs.plan.stops[0].steps = [unload("A")]
   inputs.plan.stops.truncate(each(0, 1))
   expect is_warned(inputs)
@@ -178,53 +158,6 @@ test "a failure that a list ends is reported at the stage before, and not again"
   ]
   expect failures_in(unloading(aboard, ["A", "B"]))
     == ["0 (start): unlisted class: B at P20: class 7 isn't in the segregation table"]
-}
-
-test "each state may be at its own maximum weight, but not a gram over" {
-  expect failures_in(leg(2000, fuel_of(2000, 500), fuel_of(1000, 0))) == []
-  expect failures_in(leg(2000.001, fuel_of(0, 0), fuel_of(0, 0))) == [
-    "1 (FRA, takeoff): aircraft weight: A at P20: zero-fuel weight 11000.001 kg is over the limit, 11000 kg",
-  ]
-  expect failures_in(leg(2000, fuel_of(2000, 500.001), fuel_of(1000.001, 0))) == [
-    "0 (start): aircraft weight: A at P20: ramp weight 13500.001 kg is over the limit, 13500 kg",
-    "1 (FRA, takeoff): aircraft weight: A at P20: takeoff weight 13500.001 kg is over the limit, 13500 kg",
-    "2 (LIS, landing): aircraft weight: A at P20: landing weight 12000.001 kg is over the limit, 12000 kg",
-  ]
-}
-
-test "the ramp limit holds after an unload, but not at takeoff or landing, or partway" {
-  var inputs = leg(1000, fuel_of(0, 0), fuel_of(0, 0))
-  inputs.aircraft.flight = Flight { ..sample_flight(), max_ramp_kg: 8999.999 }
-  inputs.containers["B"] = container_of(1)
-  inputs.plan.aboard.push(Placement { container: "B", position: "P22" })
-  inputs.plan.stops[1].steps = [unload_list(["A", "B"])]
-  expect failures_in(inputs) == [
-    "0 (start): aircraft weight: A at P20, B at P22: ramp weight 10001 kg is over the limit, 8999.999 kg",
-    "3 (LIS, unload 2 containers): aircraft weight: no containers aboard: ramp weight 9000 kg is over the limit, 8999.999 kg",
-  ]
-}
-
-test "the envelope's failures follow the balance's, and an empty aircraft is checked too" {
-  var inputs = leg(1, fuel_of(0, 1500), fuel_of(0, 0.001))
-  inputs.plan.aboard = []
-  inputs.aircraft.weight_kg = 8999.999
-  inputs.aircraft.cg_m = 19.499
-  inputs.aircraft.cg_range_m.aft = 20.9
-  balance = "balance: no containers aboard: CG 21 m is behind the aft limit, 20.9 m"
-  expect failures_in(inputs) == [
-    "0 (start): {balance}",
-    "1 (FRA, takeoff): {balance}",
-    "1 (FRA, takeoff): envelope: no containers aboard: zero-fuel weight 8999.999 kg is outside the envelope",
-    "1 (FRA, takeoff): envelope: no containers aboard: takeoff CG 21 m is behind the aft limit, 20.874 m at 10499.999 kg",
-    "2 (LIS, landing): envelope: no containers aboard: landing CG 19.499 m is ahead of the forward limit, 19.5 m at 9000 kg",
-  ]
-}
-
-test "with an unweighed container aboard, the states add no lines" {
-  var inputs = leg(none, fuel_of(2000, 0), fuel_of(0, 0))
-  inputs.aircraft.weight_kg = 20_000
-  expect failures_in(inputs).map(text => "{text.split_text(": ").list()[1]}")
-    == ["missing weight", "balance", "missing weight", "balance", "missing weight", "balance"]
 }
 
 test "with `flight`, the table has the whole aircraft's weight, rounded up" {

@@ -1,13 +1,14 @@
-// Sample values that several modules' tests share.
+// Sample values for the tests that call functions. Those that run the command use command.tests.
 import json
 import ./aircraft { Aircraft, Envelope, Flight, Point, Position, Range, Tank }
 import ./cargo { Classes, Container, Dimensions, Stowage, Stowed }
 import ./fuel { FuelList }
 import ./geometry { Space, Span }
 import ./plan { Fueling, Names, Placement, Plan, Removal, Step, Stop }
+import ./report
 import ./segregation { Table }
 import ./units { Coordinate, FuelWeight, Weight }
-import ./verdict { Inputs }
+import ./verdict { Inputs, judge }
 
 // Takes 1000 kg, and is 2 m long, 1.5 m wide and 1 m high, with its middle at `arm`.
 pub fn position_at(arm: Coordinate) -> Position {
@@ -113,4 +114,21 @@ pub fn flight_inputs(containers: [(Text, Container)], steps: [Step]) -> Inputs {
   inputs.aircraft.flight = sample_flight()
   inputs.plan.fuel_kg = fuel_of(0, 0)
   inputs
+}
+
+// One leg, with container A at P20.
+pub fn leg_inputs(cargo: Weight?, takeoff: FuelList, landing: FuelList) -> Inputs {
+  var inputs = flight_inputs([("A", container_of(cargo))], [])
+  inputs.aircraft.positions["P20"].max_weight_kg = 9000
+  inputs.plan.aboard = [Placement { container: "A", position: "P20" }]
+  inputs.plan.fuel_kg = takeoff
+  inputs.plan.stops.push(Stop { name: "LIS", landing_fuel_kg: landing, steps: [] })
+  inputs
+}
+
+pub fn report_on(inputs: Inputs) -> Text { report.write(inputs, judge(inputs)) }
+
+// The report's failure lines, each from its step's number on.
+pub fn failures_in(inputs: Inputs) -> List<Text> {
+  report_on(inputs).lines().filter_map(text => text.strip_prefix("step ").map(rest => "{rest}"))
 }

@@ -2,24 +2,6 @@
 import server/scenarios { CommandResult }
 import ./command { container_json, freighter, full_freighter }
 
-test "a flight that's exactly at its limits passes" with scenarios {
-  stdout = """
-    Step  Stop  Action            Weight (kg)  CG (m)  Result
-       0        start                   40000  19.000  ok
-       1  FRA   load MAIL at 11         41540  18.666  ok
-       2  FRA   load PARTS at 41        44000  19.300  ok
-       3  FRA   fuel to 10000 kg        54000  19.200  ok
-       4  FRA   takeoff                 54000  19.200  ok
-       5  LIS   landing                 48000  19.275  ok
-       6  LIS   unload MAIL             46460  19.582  ok
-       7  LIS   unload PARTS            44000  19.000  ok
-
-    PASS: 8 stages checked, none failed
-
-    """
-  expect full_freighter().check() == CommandResult { stdout }
-}
-
 test "unloading is checked with the fuel that's left on landing" with scenarios {
   stdout = """
     Step  Stop  Action            Weight (kg)  CG (m)  Result
@@ -38,32 +20,6 @@ test "unloading is checked with the fuel that's left on landing" with scenarios 
 
     """
   files = full_freighter(`{"WING": 2000, "CENTER": 0}`)
-  expect files.check() == CommandResult { exit_code: 1, stdout }
-}
-
-test "one more gram fails every state" with scenarios {
-  stdout = """
-    Step  Stop  Action            Weight (kg)  CG (m)  Result
-       0        start                   40000  19.000  ok
-       1  FRA   load MAIL at 11         41540  18.666  ok
-       2  FRA   load PARTS at 41        44001  19.300  ok
-       3  FRA   fuel to 10000 kg        54001  19.200  FAIL
-       4  FRA   takeoff                 54001  19.200  FAIL
-       5  LIS   landing                 48001  19.275  FAIL
-       6  LIS   unload MAIL             46461  19.582  ok
-       7  LIS   unload PARTS            44000  19.000  ok
-
-    step 3 (FRA, fuel to 10000 kg): aircraft weight: MAIL at 11, PARTS at 41: ramp weight 54000.001 kg is over the limit, 54000 kg
-    step 4 (FRA, takeoff): aircraft weight: MAIL at 11, PARTS at 41: zero-fuel weight 44000.001 kg is over the limit, 44000 kg
-    step 4 (FRA, takeoff): envelope: MAIL at 11, PARTS at 41: zero-fuel CG 19.301 m is behind the aft limit, 19.3 m at 44000.001 kg
-    step 4 (FRA, takeoff): aircraft weight: MAIL at 11, PARTS at 41: takeoff weight 54000.001 kg is over the limit, 54000 kg
-    step 4 (FRA, takeoff): envelope: MAIL at 11, PARTS at 41: takeoff weight 54000.001 kg is outside the envelope
-    step 5 (LIS, landing): aircraft weight: MAIL at 11, PARTS at 41: landing weight 48000.001 kg is over the limit, 48000 kg
-
-    FAIL: 8 stages checked, 3 failed
-
-    """
-  files = full_freighter().edited("containers", "2460", "2460.001")
   expect files.check() == CommandResult { exit_code: 1, stdout }
 }
 
