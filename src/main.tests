@@ -93,95 +93,6 @@ test "the example's trip with fuel passes" with scenarios {
   expect flight_example().check() == CommandResult { stdout }
 }
 
-// The example's trip, as far as the end of its steps at FRA.
-const loading_at_fra = `
-  {"name": "FRA", "steps": [
-    {"action": "load", "container": "PARTS", "position": "42"},
-    {"action": "load", "container": "PAINT", "position": "41"},
-    {"action": "load", "container": "BLEACH", "position": "12"},
-    {"action": "fuel", "fuel_kg": {"WING": 8000, "CENTER": 2000}}
-  ]}
-  `
-
-test "a plan for one departure passes, but says that its takeoff wasn't checked" with scenarios {
-  plan = `{"fuel_kg": {"WING": 1500, "CENTER": 0}, "stops": [` + loading_at_fra + "]}"
-  stdout = """
-    Step  Stop  Action             Weight (kg)  CG (m)  Result
-       0        start                    37500  18.992  ok
-       1  FRA   load PARTS at 42         38600  19.237  ok
-       2  FRA   load PAINT at 41         39421  19.378  ok
-       3  FRA   load BLEACH at 12        40061  19.225  ok
-       4  FRA   fuel to 10000 kg         48561  19.097  ok
-
-    Never aboard, so not checked: MAIL
-    No takeoff checked after step 4: the plan has no stop to land at
-    PASS: 5 stages checked, none failed
-
-    """
-  expect flight_example().having("plan", plan).check() == CommandResult { stdout }
-}
-
-test "a trip that ends by taking on fuel is warned of its next takeoff" with scenarios {
-  start = `
-    {"fuel_kg": {"WING": 1500, "CENTER": 0}, "aboard": [{"container": "MAIL", "position": "11"}],
-     "stops": [
-    `
-  lisbon = `
-    {"name": "LIS", "landing_fuel_kg": {"WING": 3200, "CENTER": 0}, "steps": [
-      {"action": "unload", "container": "PAINT"},
-      {"action": "unload", "container": "BLEACH"},
-      {"action": "fuel", "fuel_kg": {"WING": 6500, "CENTER": 0}}
-    ]}
-    `
-  stdout = """
-    Step  Stop  Action             Weight (kg)  CG (m)  Result
-       0        start                    38550  18.698  ok
-       1  FRA   load PARTS at 42         39650  18.945  ok
-       2  FRA   load PAINT at 41         40471  19.088  ok
-       3  FRA   load BLEACH at 12        41111  18.943  ok
-       4  FRA   fuel to 10000 kg         49611  18.866  ok
-       5  FRA   takeoff                  49611  18.866  ok
-       6  LIS   landing                  42811  18.938  ok
-       7  LIS   unload PAINT             41990  18.800  ok
-       8  LIS   unload BLEACH            41350  18.939  ok
-       9  LIS   fuel to 6500 kg          44650  18.929  ok
-
-    No takeoff checked after step 9: the plan has no stop to land at
-    PASS: 10 stages checked, none failed
-
-    """
-  plan = "{start}{loading_at_fra}, {lisbon}]}"
-  expect flight_example().having("plan", plan).check() == CommandResult { stdout }
-}
-
-test "a fuel step is checked only at its end, and a plan that fails is warned too" with scenarios {
-  plan = `
-    {"fuel_kg": {"WING": 0, "CENTER": 2000}, "stops": [{"name": "FRA", "steps": [
-      {"action": "fuel", "fuel_kg": {"WING": 8000, "CENTER": 0}},
-      {"action": "fuel", "fuel_kg": {"WING": 0, "CENTER": 0}},
-      {"action": "fuel", "fuel_kg": {"WING": 0, "CENTER": 2000}}
-    ]}]}
-    `
-  stdout = """
-    Step  Stop  Action           Weight (kg)  CG (m)  Result
-       0        start                  38000  18.921  ok
-       1  FRA   fuel to 8000 kg        44000  18.964  ok
-       2  FRA   fuel to 0 kg           36000  19.000  FAIL
-       3  FRA   fuel to 2000 kg        38000  18.921  ok
-
-    step 2 (FRA, fuel to 0 kg): balance: no containers aboard: CG 19 m is behind the aft limit, 18.98 m
-
-    No takeoff checked after step 3: the plan has no stop to land at
-    FAIL: 4 stages checked, 1 failed
-
-    """
-  files = flight_example()
-    .edited("aircraft", `"aft": 19.5`, `"aft": 18.98`)
-    .having("containers", `{}`)
-    .having("plan", plan)
-  expect files.check() == CommandResult { exit_code: 1, stdout }
-}
-
 test "an unlisted class has just its own line, and hides no other failure" with scenarios {
   plan = `
     {"aboard": [

@@ -1,6 +1,4 @@
-import ./samples {
-  container_of, fuel_of, fuel_to, load, sample_aircraft, sample_tanks, unload, unload_list,
-}
+import ./samples { container_of, load, sample_aircraft, unload, unload_list }
 
 // Lists what's aboard at each stage, as in "A@P2 B@P4".
 fn loads_of(plan: Plan) -> List<Text> {
@@ -80,22 +78,4 @@ test "of a list, the first container that isn't aboard when its turn comes is na
     obstacle: :not_aboard(name),
     ..,
   } and name == missing
-}
-
-test "every leg is flown, even from a stop with no steps or to one of the same name" {
-  stops: List<Stop> = [
-    Stop { name: "FRA", steps: [] },
-    Stop { name: "FRA", landing_fuel_kg: fuel_of(0, 5), steps: [fuel_to(fuel_of(9, 0))] },
-    Stop { name: "LIS", landing_fuel_kg: fuel_of(1, 1), steps: [] },
-  ]
-  catalog = Catalog { containers: Map(), positions: Map(), tanks: sample_tanks() }
-  stages = Plan { fuel_kg: fuel_of(2, 3), stops }.stages(catalog)
-  expect stages.map(stage => stage.fuel.grams) == [5000, 5000, 5000, 9000, 9000, 2000]
-  expect stages.filter_map(stage => stage.move) == [
-    Move { stop: "FRA", action: :takeoff },
-    Move { stop: "FRA", action: :landing(fuel_of(0, 5)) },
-    Move { stop: "FRA", action: :step(fuel_to(fuel_of(9, 0))) },
-    Move { stop: "FRA", action: :takeoff },
-    Move { stop: "LIS", action: :landing(fuel_of(1, 1)) },
-  ]
 }

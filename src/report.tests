@@ -1,8 +1,8 @@
 import ./cargo { Container, Dimensions }
-import ./plan { Names, Placement, Step }
+import ./plan { Names, Placement }
 import ./samples {
-  container_of, failures_in, flight_inputs, fuel_of, fuel_to, leg_inputs, load, report_on,
-  sample_inputs, unload, unload_list,
+  container_of, failures_in, flight_inputs, fuel_of, fuel_to, load, report_on, sample_inputs,
+  unload, unload_list,
 }
 
 // The failures of the last step, when containers A, B and so on are loaded in turn.
@@ -88,28 +88,6 @@ test "a name can't forge a line of the report" {
     sample_inputs([(name, container_of(none)), (name + "!", container_of(1))], [load(name, "P20")])
   )
   expect not report.contains("\nPASS")
-}
-
-fn is_warned(inputs: Inputs) -> Bool { report_on(inputs).contains("\nNo takeoff checked after ") }
-
-test "any load or fuel step at the last stop brings the warning, even if it's undone" {
-  (steps, is_due): (List<Step>, Bool) = each(
-    ([], false),
-    ([unload("A")], false),
-    ([unload_list(["A"])], false),
-    ([fuel_to(fuel_of(0, 0)), unload("A")], true),
-    ([unload("A"), load("A", "P20"), unload("A")], true),
-  )
-  var inputs = leg_inputs(1, fuel_of(0, 0), fuel_of(0, 0))
-  inputs.plan.stops[1].steps = steps
-  expect is_warned(inputs) == is_due
-}
-
-test "a plan with fewer than two stops is warned, even if it only unloads" {
-  var inputs = leg_inputs(1, fuel_of(0, 0), fuel_of(0, 0))
-  inputs.plan.stops[0].steps = [unload("A")]
-  inputs.plan.stops.truncate(each(0, 1))
-  expect is_warned(inputs)
 }
 
 // The containers are aboard at the start, and some come off in one list.

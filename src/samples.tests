@@ -132,3 +132,12 @@ pub fn report_on(inputs: Inputs) -> Text { report.write(inputs, judge(inputs)) }
 pub fn failures_in(inputs: Inputs) -> List<Text> {
   report_on(inputs).lines().filter_map(text => text.strip_prefix("step ").map(rest => "{rest}"))
 }
+
+// FORE and AFT balance each other at P12 and P32, but AFT alone tips the aircraft.
+pub fn seesaw(steps: [Step]) -> Inputs {
+  sample_inputs([("FORE", container_of(1000)), ("AFT", container_of(1000))], steps)
+}
+
+pub fn passed_stages(inputs: Inputs) -> List<Bool> {
+  judge(inputs).inspections.map(inspection => inspection.passes())
+}

@@ -9,7 +9,7 @@ import ./inspection {
 }
 import ./plan {
   Catalog, ImpossibleStep, Plan, Stage, StrayLandingFuel, are_stages_of, can_be_carried_out,
-  has_leg, has_stray_fuel, no_leg_is_skipped, is_first_impossible, without,
+  has_leg, has_stray_fuel, is_first_impossible, no_leg_is_skipped, without,
 }
 import ./segregation { Table }
 

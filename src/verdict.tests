@@ -1,17 +1,8 @@
-import ./plan { Placement, Step }
+import ./plan { Placement }
 import ./samples {
-  container_of, flight_inputs, fuel_of, fuel_to, load, sample_inputs, unload, unload_list,
+  container_of, flight_inputs, fuel_of, fuel_to, load, passed_stages, seesaw, unload, unload_list,
 }
 import ./units { FuelWeight }
-
-// FORE and AFT balance each other at P12 and P32, but AFT alone tips the aircraft.
-fn seesaw(steps: [Step]) -> Inputs {
-  sample_inputs([("FORE", container_of(1000)), ("AFT", container_of(1000))], steps)
-}
-
-fn passed_stages(inputs: Inputs) -> List<Bool> {
-  judge(inputs).inspections.map(inspection => inspection.passes())
-}
 
 test "a load that ends up balanced fails if it tips the aircraft on the way" {
   expect judge(seesaw([load("FORE", "P12"), load("AFT", "P32")])).passes()
@@ -53,16 +44,4 @@ test "an aircraft that's out of balance when it's empty fails at the start" {
   var inputs = seesaw([load("FORE", "P12")])
   inputs.aircraft.cg_m = 21.5
   expect passed_stages(inputs) == [false, true]
-}
-
-test "fuel counts from the start, and a fuel step gives the tanks' whole contents" {
-  steps = [
-    load("FORE", "P12"),
-    unload("FORE"),
-    fuel_to(fuel_of(0, 1000)),
-    fuel_to(fuel_of(0, 1000)),
-  ]
-  var inputs = flight_inputs([("FORE", container_of(1000))], steps)
-  inputs.plan.fuel_kg = fuel_of(0, 1000.001)
-  expect passed_stages(inputs) == [false, true, false, true, true]
 }

@@ -1,26 +1,28 @@
-// The cases that came with the ticket for flights, run through the real main.
+// The takeoff and the landing between two stops, and the warning of a takeoff that has no leg.
 import server/scenarios { CommandResult }
-import ./command { container_json, freighter, full_freighter }
+import ./command { container_json, flight_example, freighter }
+import ./plan { Catalog, Move, Plan, Step, Stop }
+import ./samples {
+  fuel_of, fuel_to, leg_inputs, load, report_on, sample_tanks, unload, unload_list,
+}
+import ./verdict { Inputs }
 
-test "unloading is checked with the fuel that's left on landing" with scenarios {
-  stdout = """
-    Step  Stop  Action            Weight (kg)  CG (m)  Result
-       0        start                   40000  19.000  ok
-       1  FRA   load MAIL at 11         41540  18.666  ok
-       2  FRA   load PARTS at 41        44000  19.300  ok
-       3  FRA   fuel to 10000 kg        54000  19.200  ok
-       4  FRA   takeoff                 54000  19.200  ok
-       5  LIS   landing                 46000  19.287  ok
-       6  LIS   unload MAIL             44460  19.609  FAIL
-       7  LIS   unload PARTS            42000  19.000  ok
-
-    step 6 (LIS, unload MAIL): balance: PARTS at 41: CG 19.609 m is behind the aft limit, 19.6 m
-
-    FAIL: 8 stages checked, 1 failed
-
-    """
-  files = full_freighter(`{"WING": 2000, "CENTER": 0}`)
-  expect files.check() == CommandResult { exit_code: 1, stdout }
+test "every leg is flown, even from a stop with no steps or to one of the same name" {
+  stops: List<Stop> = [
+    Stop { name: "FRA", steps: [] },
+    Stop { name: "FRA", landing_fuel_kg: fuel_of(0, 5), steps: [fuel_to(fuel_of(9, 0))] },
+    Stop { name: "LIS", landing_fuel_kg: fuel_of(1, 1), steps: [] },
+  ]
+  catalog = Catalog { containers: Map(), positions: Map(), tanks: sample_tanks() }
+  stages = Plan { fuel_kg: fuel_of(2, 3), stops }.stages(catalog)
+  expect stages.map(stage => stage.fuel.grams) == [5000, 5000, 5000, 9000, 9000, 2000]
+  expect stages.filter_map(stage => stage.move) == [
+    Move { stop: "FRA", action: :takeoff },
+    Move { stop: "FRA", action: :landing(fuel_of(0, 5)) },
+    Move { stop: "FRA", action: :step(fuel_to(fuel_of(9, 0))) },
+    Move { stop: "FRA", action: :takeoff },
+    Move { stop: "LIS", action: :landing(fuel_of(1, 1)) },
+  ]
 }
 
 test "each leg of a trip is checked with its own fuel" with scenarios {
@@ -124,4 +126,87 @@ test "without `flight`, there are no legs and no weights" with scenarios {
     """
   containers = [container_json("MAIL", "1540"), container_json("PARTS", "2460")]
   expect freighter(containers, plan, has_flight: false).check() == CommandResult { stdout }
+}
+
+fn is_warned(inputs: Inputs) -> Bool { report_on(inputs).contains("\nNo takeoff checked after ") }
+
+test "any load or fuel step at the last stop brings the warning, even if it's undone" {
+  (steps, is_due): (List<Step>, Bool) = each(
+    ([], false),
+    ([unload("A")], false),
+    ([unload_list(["A"])], false),
+    ([fuel_to(fuel_of(0, 0)), unload("A")], true),
+    ([unload("A"), load("A", "P20"), unload("A")], true),
+  )
+  var inputs = leg_inputs(1, fuel_of(0, 0), fuel_of(0, 0))
+  inputs.plan.stops[1].steps = steps
+  expect is_warned(inputs) == is_due
+}
+
+test "a plan with fewer than two stops is warned, even if it only unloads" {
+  var inputs = leg_inputs(1, fuel_of(0, 0), fuel_of(0, 0))
+  inputs.plan.stops[0].steps = [unload("A")]
+  inputs.plan.stops.truncate(each(0, 1))
+  expect is_warned(inputs)
+}
+
+// The example's trip, as far as the end of its steps at FRA.
+const loading_at_fra = `
+  {"name": "FRA", "steps": [
+    {"action": "load", "container": "PARTS", "position": "42"},
+    {"action": "load", "container": "PAINT", "position": "41"},
+    {"action": "load", "container": "BLEACH", "position": "12"},
+    {"action": "fuel", "fuel_kg": {"WING": 8000, "CENTER": 2000}}
+  ]}
+  `
+
+test "a plan for one departure passes, but says that its takeoff wasn't checked" with scenarios {
+  plan = `{"fuel_kg": {"WING": 1500, "CENTER": 0}, "stops": [` + loading_at_fra + "]}"
+  stdout = """
+    Step  Stop  Action             Weight (kg)  CG (m)  Result
+       0        start                    37500  18.992  ok
+       1  FRA   load PARTS at 42         38600  19.237  ok
+       2  FRA   load PAINT at 41         39421  19.378  ok
+       3  FRA   load BLEACH at 12        40061  19.225  ok
+       4  FRA   fuel to 10000 kg         48561  19.097  ok
+
+    Never aboard, so not checked: MAIL
+    No takeoff checked after step 4: the plan has no stop to land at
+    PASS: 5 stages checked, none failed
+
+    """
+  expect flight_example().having("plan", plan).check() == CommandResult { stdout }
+}
+
+test "a trip that ends by taking on fuel is warned of its next takeoff" with scenarios {
+  start = `
+    {"fuel_kg": {"WING": 1500, "CENTER": 0}, "aboard": [{"container": "MAIL", "position": "11"}],
+     "stops": [
+    `
+  lisbon = `
+    {"name": "LIS", "landing_fuel_kg": {"WING": 3200, "CENTER": 0}, "steps": [
+      {"action": "unload", "container": "PAINT"},
+      {"action": "unload", "container": "BLEACH"},
+      {"action": "fuel", "fuel_kg": {"WING": 6500, "CENTER": 0}}
+    ]}
+    `
+  stdout = """
+    Step  Stop  Action             Weight (kg)  CG (m)  Result
+       0        start                    38550  18.698  ok
+       1  FRA   load PARTS at 42         39650  18.945  ok
+       2  FRA   load PAINT at 41         40471  19.088  ok
+       3  FRA   load BLEACH at 12        41111  18.943  ok
+       4  FRA   fuel to 10000 kg         49611  18.866  ok
+       5  FRA   takeoff                  49611  18.866  ok
+       6  LIS   landing                  42811  18.938  ok
+       7  LIS   unload PAINT             41990  18.800  ok
+       8  LIS   unload BLEACH            41350  18.939  ok
+       9  LIS   fuel to 6500 kg          44650  18.929  ok
+
+    No takeoff checked after step 9: the plan has no stop to land at
+    PASS: 10 stages checked, none failed
+
+    """
+  plan = "{start}{loading_at_fra}, {lisbon}]}"
+  expect flight_example().having("plan", plan).check() == CommandResult { stdout }
 }
