@@ -1,6 +1,14 @@
-// The cases that came with the ticket for lists of containers, run through the real main.
+// Unloading a list of containers in one step.
 import server/scenarios { CommandResult }
+import ./cargo { Container }
 import ./command { Files, container_json, freighter, json_object }
+import ./plan { ImpossibleStep, Names, Placement, Plan, Stop }
+import ./samples {
+  container_of, failures_in, flight_inputs, fuel_of, fuel_to, load, loads_of, passed_stages,
+  report_on, sample_inputs, seesaw, unload_list,
+}
+import ./units { FuelWeight }
+import ./verdict { Inputs, judge }
 
 const full_hold = `
   "aboard": [
@@ -140,4 +148,89 @@ test "an impossible list, or a mistake in one, gets no verdict" with scenarios {
   )
   stderr = "holdcheck: plan:{message}\n"
   expect at_lisbon(steps).check() == CommandResult { exit_code: 2, stderr }
+}
+
+test "a list that ends up balanced fails if it tips the aircraft on the way" {
+  loads = [load("FORE", "P12"), load("AFT", "P32")]
+  expect judge(seesaw(loads + [unload_list(["AFT", "FORE"])])).passes()
+
+  nose_first = seesaw(loads + [unload_list(["FORE", "AFT"])])
+  expect passed_stages(nose_first) == [true, true, true, false]
+  expect not judge(nose_first).passes()
+}
+
+test "partway through a list, the CG may be at its limit with the fuel aboard, but not past it" {
+  (tail, passes): (FuelWeight, Bool) = each((1000, true), (1000.001, false))
+  containers: List<(Text, Container)> = [("A", container_of(1000)), ("B", container_of(1000))]
+  steps = [load("A", "P12"), load("B", "P22"), fuel_to(fuel_of(1000, tail))]
+  inputs = flight_inputs(containers, steps + [unload_list(["A", "B"])])
+  expect passed_stages(inputs) == [true, true, true, true, passes]
+}
+
+// The containers are aboard at the start, and some come off in one list.
+fn unloading(aboard: [(Text, Text, Container)], names: Names) -> Inputs {
+  containers = aboard.map(((name, _, container)) => (name, container))
+  var inputs = sample_inputs(containers, [unload_list(names)])
+  inputs.plan.aboard = aboard.map(((container, position, _)) => Placement { container, position })
+  inputs
+}
+
+test "each point of a list that's out of balance is reported, with what's aboard then" {
+  ton = container_of(1000)
+  inputs = unloading(
+    [("A", "P2", ton), ("B", "P4", ton), ("C", "P36", ton), ("D", "P38", ton)],
+    ["A", "D", "C", "B"],
+  )
+  expect report_on(inputs) == """
+    Step  Stop  Action               CG (m)  Result
+       0        start                20.000  ok
+       1  FRA   unload 4 containers  20.000  FAIL
+
+    step 1 (FRA, unload 4 containers): balance: B at P4, C at P36, D at P38: CG 21.5 m is behind the aft limit, 21 m, once A is off
+    step 1 (FRA, unload 4 containers): balance: B at P4: CG 18.4 m is ahead of the forward limit, 19 m, once C is off
+
+    FAIL: 2 stages checked, 1 failed
+
+    """
+}
+
+test "a missing weight isn't assumed safe partway through a list, whose own lines come last" {
+  aboard: List<(Text, Text, Container)> = [
+    ("A", "P18", container_of(1)),
+    ("B", "P20", container_of(none)),
+    ("C", "P22", container_of(1, ["7"])),
+  ]
+  expect failures_in(unloading(aboard, ["A", "B"])).filter(text => text.starts_with("1 ")) == [
+    "1 (FRA, unload 2 containers): balance: B at P20: the CG can't be found without every weight, once A is off",
+    "1 (FRA, unload 2 containers): unlisted class: C at P22: class 7 isn't in the segregation table",
+  ]
+}
+
+test "a failure that a list ends is reported at the stage before, and not again" {
+  aboard: List<(Text, Text, Container)> = [
+    ("A", "P18", container_of(1)),
+    ("B", "P20", container_of(1, ["7"])),
+  ]
+  expect failures_in(unloading(aboard, ["A", "B"]))
+    == ["0 (start): unlisted class: B at P20: class 7 isn't in the segregation table"]
+}
+
+test "a list takes off just its containers, in one stage, and they may come back" {
+  steps = [load("A", "P2"), load("B", "P4"), unload_list(["B", "A"]), load("B", "P6")]
+  expect loads_of(Plan { stops: [Stop { name: "FRA", steps }] })
+    == ["", "A@P2", "A@P2 B@P4", "", "B@P6"]
+
+  partial = [load("A", "P2"), load("B", "P4"), unload_list(["A"])]
+  expect loads_of(Plan { stops: [Stop { name: "FRA", steps: partial }] }).last() == "B@P4"
+}
+
+test "of a list, the first container that isn't aboard when its turn comes is named" {
+  (names, missing): (Names, Text) =
+    each((["B", "A"], "B"), (["A", "Z", "B"], "Z"), (["A", "A", "B"], "A"), (["A", "B", "A"], "B"))
+  stops: List<Stop> = [Stop { name: "FRA", steps: [load("A", "P2"), unload_list(names)] }]
+  expect loads_of(Plan { stops }) fails ImpossibleStep {
+    number: 2,
+    obstacle: :not_aboard(name),
+    ..,
+  } and name == missing
 }

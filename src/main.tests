@@ -1,4 +1,4 @@
-// These tests run the real main on a simulated machine.
+// README.md's examples, the command line and the exit codes.
 import server/scenarios { CommandResult, run_command, start_command }
 import ./command { arguments, example, flight_example }
 
@@ -46,21 +46,6 @@ test "a report that can't be written exits with 2, whatever its verdict" with sc
   })
 }
 
-test "a missing weight or an unlisted class turns a safe plan into a failure" with scenarios {
-  (original, replacement, failure) = each(
-    (`"weight_kg": 1050, `, "", "step 0 (start): missing weight: MAIL at 11"),
-    (`"5.1"`, `"5.2"`, "step 3 (FRA, load BLEACH at 12): unlisted class: BLEACH at 12"),
-  )
-  outcome = example().edited("containers", original, replacement).check()
-  expect outcome.exit_code == 1 and outcome.stdout.contains(failure)
-}
-
-test "a class that's given for each package counts once" with scenarios {
-  once = example().edited("containers", `["5.1"]`, `["7", "5.1"]`).check()
-  expect once.exit_code == 1
-  expect example().edited("containers", `["5.1"]`, `["7", "5.1", "7", "5.1"]`).check() == once
-}
-
 test "a missing file or argument gets no verdict" with scenarios {
   example().on_machine(() => {
     expect run_command("aircraft table containers x")
@@ -91,32 +76,4 @@ test "the example's trip with fuel passes" with scenarios {
 
     """
   expect flight_example().check() == CommandResult { stdout }
-}
-
-test "an unlisted class has just its own line, and hides no other failure" with scenarios {
-  plan = `
-    {"aboard": [
-      {"container": "MAIL", "position": "11"}, {"container": "PAINT", "position": "41"},
-      {"container": "BLEACH", "position": "31"}
-    ], "stops": [{"name": "FRA", "steps": []}]}
-    `
-  stdout = """
-    Step  Stop  Action  CG (m)  Result
-       0        start   18.835  FAIL
-
-    step 0 (start): unlisted class: MAIL at 11: class 9 isn't in the segregation table
-    step 0 (start): unlisted class: PAINT at 41: class 9 isn't in the segregation table
-    step 0 (start): segregation: PAINT at 41, BLEACH at 31: the table has no entry for classes 8 and 5.1
-    step 0 (start): segregation: PAINT at 41, BLEACH at 31: classes 3 and 5.1 need 3 m between them, but are 1.6 m apart
-
-    Never aboard, so not checked: PARTS
-    FAIL: 1 stage checked, 1 failed
-
-    """
-  files = example()
-    .edited("table", `, "8": 1`, "")
-    .edited("containers", `[]},` + "\n  \"PARTS\"", `["9"]},` + "\n  \"PARTS\"")
-    .edited("containers", `["8", "3"]`, `["8", "3", "9"]`)
-    .having("plan", plan)
-  expect files.check() == CommandResult { exit_code: 1, stdout }
 }

@@ -1,12 +1,49 @@
-// The messages for a plan that's read, but can't be carried out.
+// Plans that are read, but can't be carried out. Impossible lists are in lists.tests.
 import server/scenarios { CommandResult }
 import ./command { example, full_freighter }
 import ./fuel { FuelList }
-import ./plan { ImpossibleStep, Stop, StrayLandingFuel }
+import ./plan { ImpossibleStep, Move, Obstacle, Placement, Plan, Stop, StrayLandingFuel }
 import ./report { explain, explain_stray }
-import ./samples { flight_inputs, fuel_of, fuel_to, sample_inputs, unload }
+import ./samples { flight_inputs, fuel_of, fuel_to, load, loads_of, sample_inputs, unload }
 import ./units { FuelWeight }
 import ./verdict { Inputs, judge }
+
+test "a step that can't be carried out is refused, with its number in the whole plan" {
+  (step, obstacle) = each(
+    (load("Z", "P4"), Obstacle.unknown_container("Z")),
+    (load("B", "P5"), Obstacle.unknown_position("P5")),
+    (load("A", "P4"), Obstacle.already_aboard("A")),
+    (unload("B"), Obstacle.not_aboard("B")),
+  )
+  stops: List<Stop> = [
+    Stop { name: "FRA", steps: [load("A", "P2")] },
+    Stop { name: "DXB", steps: [step] },
+  ]
+  _ = loads_of(Plan { stops }) catch ImpossibleStep(e) {
+    expect e
+      == ImpossibleStep { number: 2, move: Move { stop: "DXB", action: :step(step) }, obstacle }
+    return
+  }
+
+  panic("the plan was accepted")
+}
+
+test "a container can't start in two places" {
+  aboard = ["P2", "P4"].map(position => Placement { container: "A", position })
+  expect loads_of(Plan { aboard, stops: [] }) fails ImpossibleStep {
+    number: 0,
+    move: none,
+    obstacle: :already_aboard("A"),
+  }
+}
+
+test "of several impossible steps, the first is named" {
+  stops: List<Stop> = [
+    Stop { name: "FRA", steps: [load("A", "P2"), unload("A"), unload("A"), load("Z", "P4")] },
+    Stop { name: "DXB", steps: [unload("B")] },
+  ]
+  expect loads_of(Plan { stops }) fails ImpossibleStep { number: 3, obstacle: :not_aboard("A"), .. }
+}
 
 fn refusal_of(inputs: Inputs) -> Text {
   _ = judge(inputs) catch e {

@@ -1,8 +1,7 @@
+// The table, and the words of the failures that any plan may have.
 import ./cargo { Container, Dimensions }
-import ./plan { Names, Placement }
 import ./samples {
-  container_of, failures_in, flight_inputs, fuel_of, fuel_to, load, report_on, sample_inputs,
-  unload, unload_list,
+  container_of, flight_inputs, fuel_of, fuel_to, load, report_on, sample_inputs, unload,
 }
 
 // The failures of the last step, when containers A, B and so on are loaded in turn.
@@ -88,54 +87,6 @@ test "a name can't forge a line of the report" {
     sample_inputs([(name, container_of(none)), (name + "!", container_of(1))], [load(name, "P20")])
   )
   expect not report.contains("\nPASS")
-}
-
-// The containers are aboard at the start, and some come off in one list.
-fn unloading(aboard: [(Text, Text, Container)], names: Names) -> Inputs {
-  containers = aboard.map(((name, _, container)) => (name, container))
-  var inputs = sample_inputs(containers, [unload_list(names)])
-  inputs.plan.aboard = aboard.map(((container, position, _)) => Placement { container, position })
-  inputs
-}
-
-test "each point of a list that's out of balance is reported, with what's aboard then" {
-  ton = container_of(1000)
-  inputs = unloading(
-    [("A", "P2", ton), ("B", "P4", ton), ("C", "P36", ton), ("D", "P38", ton)],
-    ["A", "D", "C", "B"],
-  )
-  expect report_on(inputs) == """
-    Step  Stop  Action               CG (m)  Result
-       0        start                20.000  ok
-       1  FRA   unload 4 containers  20.000  FAIL
-
-    step 1 (FRA, unload 4 containers): balance: B at P4, C at P36, D at P38: CG 21.5 m is behind the aft limit, 21 m, once A is off
-    step 1 (FRA, unload 4 containers): balance: B at P4: CG 18.4 m is ahead of the forward limit, 19 m, once C is off
-
-    FAIL: 2 stages checked, 1 failed
-
-    """
-}
-
-test "a missing weight isn't assumed safe partway through a list, whose own lines come last" {
-  aboard: List<(Text, Text, Container)> = [
-    ("A", "P18", container_of(1)),
-    ("B", "P20", container_of(none)),
-    ("C", "P22", container_of(1, ["7"])),
-  ]
-  expect failures_in(unloading(aboard, ["A", "B"])).filter(text => text.starts_with("1 ")) == [
-    "1 (FRA, unload 2 containers): balance: B at P20: the CG can't be found without every weight, once A is off",
-    "1 (FRA, unload 2 containers): unlisted class: C at P22: class 7 isn't in the segregation table",
-  ]
-}
-
-test "a failure that a list ends is reported at the stage before, and not again" {
-  aboard: List<(Text, Text, Container)> = [
-    ("A", "P18", container_of(1)),
-    ("B", "P20", container_of(1, ["7"])),
-  ]
-  expect failures_in(unloading(aboard, ["A", "B"]))
-    == ["0 (start): unlisted class: B at P20: class 7 isn't in the segregation table"]
 }
 
 test "with `flight`, the table has the whole aircraft's weight, rounded up" {

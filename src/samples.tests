@@ -4,7 +4,7 @@ import ./aircraft { Aircraft, Envelope, Flight, Point, Position, Range, Tank }
 import ./cargo { Classes, Container, Dimensions, Stowage, Stowed }
 import ./fuel { FuelList }
 import ./geometry { Space, Span }
-import ./plan { Fueling, Names, Placement, Plan, Removal, Step, Stop }
+import ./plan { Catalog, Fueling, Names, Placement, Plan, Removal, Step, Stop }
 import ./report
 import ./segregation { Table }
 import ./units { Coordinate, FuelWeight, Weight }
@@ -140,4 +140,11 @@ pub fn seesaw(steps: [Step]) -> Inputs {
 
 pub fn passed_stages(inputs: Inputs) -> List<Bool> {
   judge(inputs).inspections.map(inspection => inspection.passes())
+}
+
+// Lists what's aboard at each stage, as in "A@P2 B@P4".
+pub fn loads_of(plan: Plan) -> List<Text> {
+  containers: Map<Text, Container> = Map.of_pairs([("A", container_of(1)), ("B", container_of(2))])
+  stages = plan.stages(Catalog { containers, positions: sample_aircraft().positions })
+  stages.map(stage => stage.aboard.map(stowed => "{stowed.name}@{stowed.position_name}").join(" "))
 }

@@ -1,3 +1,5 @@
+import server/scenarios { CommandResult }
+import ./command { example }
 import ./samples { container_of, sample_table, stowed_at }
 
 // The conflicts of two containers with this much clear space between them.
@@ -62,4 +64,38 @@ test "an unlisted class is in no conflict, and hides none between listed classes
 
 test "a class is listed only under its exact name" {
   expect sample_table().unlisted(["3", "5", "5.1", "3 ", ""]) == ["5", "3 ", ""]
+}
+
+test "a class that's given for each package counts once" with scenarios {
+  once = example().edited("containers", `["5.1"]`, `["7", "5.1"]`).check()
+  expect once.exit_code == 1
+  expect example().edited("containers", `["5.1"]`, `["7", "5.1", "7", "5.1"]`).check() == once
+}
+
+test "an unlisted class has just its own line, and hides no other failure" with scenarios {
+  plan = `
+    {"aboard": [
+      {"container": "MAIL", "position": "11"}, {"container": "PAINT", "position": "41"},
+      {"container": "BLEACH", "position": "31"}
+    ], "stops": [{"name": "FRA", "steps": []}]}
+    `
+  stdout = """
+    Step  Stop  Action  CG (m)  Result
+       0        start   18.835  FAIL
+
+    step 0 (start): unlisted class: MAIL at 11: class 9 isn't in the segregation table
+    step 0 (start): unlisted class: PAINT at 41: class 9 isn't in the segregation table
+    step 0 (start): segregation: PAINT at 41, BLEACH at 31: the table has no entry for classes 8 and 5.1
+    step 0 (start): segregation: PAINT at 41, BLEACH at 31: classes 3 and 5.1 need 3 m between them, but are 1.6 m apart
+
+    Never aboard, so not checked: PARTS
+    FAIL: 1 stage checked, 1 failed
+
+    """
+  files = example()
+    .edited("table", `, "8": 1`, "")
+    .edited("containers", `[]},` + "\n  \"PARTS\"", `["9"]},` + "\n  \"PARTS\"")
+    .edited("containers", `["8", "3"]`, `["8", "3", "9"]`)
+    .having("plan", plan)
+  expect files.check() == CommandResult { exit_code: 1, stdout }
 }
