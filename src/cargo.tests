@@ -1,3 +1,5 @@
+import server/scenarios { CommandResult }
+import ./command { example }
 import ./samples { container_of, stowed_at }
 
 fn breaches_of(container: Container) -> List<LimitBreach> {
@@ -49,4 +51,39 @@ test "every class in a file is read once, in the order that it first comes" (giv
   for name in given { expected.push_unique(name) }
 
   expect json.decode_strict<Classes>(json.encode(given + given)).names == expected
+}
+
+test "a container passes at its position's limits, but not past them or in its space"
+    with scenarios {
+  plan = `
+    {"stops": [{"name": "FRA", "steps": [
+      {"action": "load", "container": "MAIL", "position": "11"},
+      {"action": "load", "container": "PARTS", "position": "12"},
+      {"action": "unload", "containers": ["PARTS"]},
+      {"action": "load", "container": "BLEACH", "position": "11"}
+    ]}]}
+    `
+  stdout = """
+    Step  Stop  Action             CG (m)  Result
+       0        start              18.900  ok
+       1  FRA   load MAIL at 11    18.619  ok
+       2  FRA   load PARTS at 12   18.393  FAIL
+       3  FRA   unload PARTS       18.619  ok
+       4  FRA   load BLEACH at 11  18.466  FAIL
+
+    step 2 (FRA, load PARTS at 12): weight limit: PARTS at 12: 1134.001 kg is over the position's 1134 kg
+    step 2 (FRA, load PARTS at 12): size limit: PARTS at 12: 1.6 x 2.5 x 1.201 m doesn't fit the position's 1.6 x 2.5 x 1.2 m
+    step 4 (FRA, load BLEACH at 11): overlap: MAIL at 11, BLEACH at 11: they take the same space
+
+    Never aboard, so not checked: PAINT
+    FAIL: 5 stages checked, 2 failed
+
+    """
+  size = `, "size_m": {"length": 1.53, "width": 2.44, "height": 1.14}`
+  exact_size = `, "size_m": {"length": 1.6, "width": 2.5, "height": 1.2}`
+  files = example()
+    .edited("containers", "1050{size}", "1134{exact_size}")
+    .edited("containers", "1100{size}", "1134.001{exact_size.replace("1.2", "1.201")}")
+    .having("plan", plan)
+  expect files.check() == CommandResult { exit_code: 1, stdout }
 }

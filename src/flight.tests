@@ -163,3 +163,28 @@ test "a ramp limit below the takeoff's holds from the start, and its line is las
     .having("plan", plan)
   expect files.check() == CommandResult { exit_code: 1, stdout }
 }
+
+// With empty tanks the CG is at 19 m, which is in the envelope.
+test "the zero-fuel state isn't held to `cg_range_m`" with scenarios {
+  plan = `
+    {"fuel_kg": {"WING": 6000, "CENTER": 2000}, "stops": [
+      {"name": "FRA", "steps": []},
+      {"name": "LIS", "landing_fuel_kg": {"WING": 2000, "CENTER": 2000}, "steps": []}
+    ]}
+    `
+  stdout = """
+    Step  Stop  Action   Weight (kg)  CG (m)  Result
+       0        start          44000  18.905  ok
+       1  FRA   takeoff        44000  18.905  ok
+       2  LIS   landing        40000  18.915  ok
+
+    PASS: 3 stages checked, none failed
+
+    """
+  files = flight_example()
+    .with_ramp_limit("null")
+    .edited("aircraft", `"aft": 19.5`, `"aft": 18.95`)
+    .having("containers", `{}`)
+    .having("plan", plan)
+  expect files.check() == CommandResult { stdout }
+}

@@ -150,44 +150,21 @@ test "a plan with fewer than two stops is warned, even if it only unloads" {
   expect is_warned(inputs)
 }
 
-// The example's trip, as far as the end of its steps at FRA.
-const loading_at_fra = `
-  {"name": "FRA", "steps": [
-    {"action": "load", "container": "PARTS", "position": "42"},
-    {"action": "load", "container": "PAINT", "position": "41"},
-    {"action": "load", "container": "BLEACH", "position": "12"},
-    {"action": "fuel", "fuel_kg": {"WING": 8000, "CENTER": 2000}}
-  ]}
-  `
-
-test "a plan for one departure passes, but says that its takeoff wasn't checked" with scenarios {
-  plan = `{"fuel_kg": {"WING": 1500, "CENTER": 0}, "stops": [` + loading_at_fra + "]}"
-  stdout = """
-    Step  Stop  Action             Weight (kg)  CG (m)  Result
-       0        start                    37500  18.992  ok
-       1  FRA   load PARTS at 42         38600  19.237  ok
-       2  FRA   load PAINT at 41         39421  19.378  ok
-       3  FRA   load BLEACH at 12        40061  19.225  ok
-       4  FRA   fuel to 10000 kg         48561  19.097  ok
-
-    Never aboard, so not checked: MAIL
-    No takeoff checked after step 4: the plan has no stop to land at
-    PASS: 5 stages checked, none failed
-
-    """
-  expect flight_example().having("plan", plan).check() == CommandResult { stdout }
-}
-
 test "a trip that ends by taking on fuel is warned of its next takeoff" with scenarios {
-  start = `
+  plan = `
     {"fuel_kg": {"WING": 1500, "CENTER": 0}, "aboard": [{"container": "MAIL", "position": "11"}],
      "stops": [
-    `
-  lisbon = `
-    {"name": "LIS", "landing_fuel_kg": {"WING": 3200, "CENTER": 0}, "steps": [
-      {"action": "unload", "container": "PAINT"},
-      {"action": "unload", "container": "BLEACH"},
-      {"action": "fuel", "fuel_kg": {"WING": 6500, "CENTER": 0}}
+      {"name": "FRA", "steps": [
+        {"action": "load", "container": "PARTS", "position": "42"},
+        {"action": "load", "container": "PAINT", "position": "41"},
+        {"action": "load", "container": "BLEACH", "position": "12"},
+        {"action": "fuel", "fuel_kg": {"WING": 8000, "CENTER": 2000}}
+      ]},
+      {"name": "LIS", "landing_fuel_kg": {"WING": 3200, "CENTER": 0}, "steps": [
+        {"action": "unload", "container": "PAINT"},
+        {"action": "unload", "container": "BLEACH"},
+        {"action": "fuel", "fuel_kg": {"WING": 6500, "CENTER": 0}}
+      ]}
     ]}
     `
   stdout = """
@@ -207,6 +184,5 @@ test "a trip that ends by taking on fuel is warned of its next takeoff" with sce
     PASS: 10 stages checked, none failed
 
     """
-  plan = "{start}{loading_at_fra}, {lisbon}]}"
   expect flight_example().having("plan", plan).check() == CommandResult { stdout }
 }

@@ -1,7 +1,7 @@
 // Unloading a list of containers in one step.
 import server/scenarios { CommandResult }
 import ./cargo { Container }
-import ./command { Files, container_json, freighter, json_object }
+import ./command { Files, container_json, flight_example, freighter, json_object }
 import ./plan { ImpossibleStep, Names, Placement, Plan, Stop }
 import ./samples {
   container_of, failures_in, flight_inputs, fuel_of, fuel_to, load, loads_of, passed_stages,
@@ -233,4 +233,35 @@ test "of a list, the first container that isn't aboard when its turn comes is na
     obstacle: :not_aboard(name),
     ..,
   } and name == missing
+}
+
+test "a list that takes off an unweighed container is then held to the ramp limit" with scenarios {
+  plan = `
+    {"fuel_kg": {"WING": 1500, "CENTER": 0},
+     "aboard": [
+      {"container": "MAIL", "position": "11"}, {"container": "PARTS", "position": "42"},
+      {"container": "BLEACH", "position": "12"}
+     ],
+     "stops": [{"name": "LIS", "steps": [{"action": "unload", "containers": ["BLEACH", "PARTS"]}]}]}
+    `
+  stdout = """
+    Step  Stop  Action               Weight (kg)   CG (m)  Result
+       0        start                    unknown  unknown  FAIL
+       1  LIS   unload 2 containers        38550   18.698  FAIL
+
+    step 0 (start): missing weight: PARTS at 42: the containers file gives no weight
+    step 0 (start): balance: PARTS at 42: the CG can't be found without every weight
+    step 1 (LIS, unload 2 containers): balance: PARTS at 42: the CG can't be found without every weight, once BLEACH is off
+    step 1 (LIS, unload 2 containers): aircraft weight: MAIL at 11: ramp weight 38550 kg is over the limit, 38000 kg
+
+    Never aboard, so not checked: PAINT
+    No takeoff checked after step 1: the plan has no stop to land at
+    FAIL: 2 stages checked, 2 failed
+
+    """
+  files = flight_example()
+    .with_ramp_limit("38000")
+    .edited("containers", `"weight_kg": 1100, `, "")
+    .having("plan", plan)
+  expect files.check() == CommandResult { exit_code: 1, stdout }
 }

@@ -77,3 +77,37 @@ test "the example's trip with fuel passes" with scenarios {
     """
   expect flight_example().check() == CommandResult { stdout }
 }
+
+test "the example's list fails partway, beside a CG that's in range" with scenarios {
+  stdout = """
+    Step  Stop  Action               CG (m)  Result
+       0        start                18.639  ok
+       1  FRA   load PARTS at 42     18.862  ok
+       2  FRA   load PAINT at 41     18.993  ok
+       3  FRA   load BLEACH at 12    18.864  ok
+       4  LIS   unload 3 containers  19.122  FAIL
+
+    step 4 (LIS, unload 3 containers): balance: PARTS at 42, PAINT at 41: CG 19.251 m is behind the aft limit, 19.2 m, once BLEACH is off
+
+    FAIL: 5 stages checked, 1 failed
+
+    """
+  expect example("list-plan.json").check() == CommandResult { exit_code: 1, stdout }
+}
+
+test "a plan for one departure passes, but says that its takeoff wasn't checked" with scenarios {
+  stdout = """
+    Step  Stop  Action             Weight (kg)  CG (m)  Result
+       0        start                    37500  18.992  ok
+       1  FRA   load PARTS at 42         38600  19.237  ok
+       2  FRA   load PAINT at 41         39421  19.378  ok
+       3  FRA   load BLEACH at 12        40061  19.225  ok
+       4  FRA   fuel to 10000 kg         48561  19.097  ok
+
+    Never aboard, so not checked: MAIL
+    No takeoff checked after step 4: the plan has no stop to land at
+    PASS: 5 stages checked, none failed
+
+    """
+  expect flight_example("departure-plan.json").check() == CommandResult { stdout }
+}

@@ -15,6 +15,7 @@ test "a mistake in a file gets no verdict, and the message says where it is" wit
     ("containers", `, "classes": []`, "", ":2: MAIL.classes: is needed"),
     ("aircraft", "18.2", "20", ":4: cg_range_m: can't have `forward` behind `aft`"),
     ("table", `"5.1": 3`, `"5,1": 3`, ": class 5,1 is in an entry, but has no row"),
+    ("table", ",\n" + `    "8":   {"8": 0}`, "", ": class 8 is in an entry, but has no row"),
     ("table", `"8": 1}`, `"8": 1, "8": 0}`, ":4: separation_m.5.1.8: appears twice"),
     ("plan", "aboard", "abroad", ":2: abroad: line 2: the name at column 3 isn't allowed here"),
     ("plan", `"11"`, `"1"`, ": step 0 (start): position 1 isn't in the aircraft file"),
@@ -160,4 +161,10 @@ test "a mistake in `flight` or in a list of fuel gets no verdict" with scenarios
     ),
   )
   expect_mistake(flight_example().edited(file, original, replacement), file, message)
+}
+
+test "a number may be in quotes or have an exponent, but not both" with scenarios {
+  expect example().edited("containers", "1050", each(`"1050"`, "1.05e3")).check()
+    == example().check()
+  expect_mistake(example().edited("containers", "1050", `"1.05e3"`), "containers", "isn't valid")
 }

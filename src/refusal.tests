@@ -1,6 +1,6 @@
 // Plans that are read, but can't be carried out. Impossible lists are in lists.tests.
 import server/scenarios { CommandResult }
-import ./command { example, full_freighter }
+import ./command { example, flight_example, full_freighter }
 import ./fuel { FuelList }
 import ./plan { ImpossibleStep, Move, Obstacle, Placement, Plan, Stop, StrayLandingFuel }
 import ./report { explain, explain_stray }
@@ -111,4 +111,18 @@ test "a name can't forge a line in the message for an impossible step" with scen
   stderr = `holdcheck: plan: step 2 (FRA, load A\x0aPASS at 41): container A\x0aPASS isn't in the containers file`
   expect example().edited("plan", "PAINT", `A\nPASS`).check()
     == CommandResult { exit_code: 2, stderr: stderr + "\n" }
+}
+
+test "a fuel step with a misspelled tank and an overfilled one names each fault" with scenarios {
+  stderr = "holdcheck: plan: step 4 (FRA, fuel to 10000.001 kg): fuel_kg names unknown tank CENTRE and fills tank WING past its 8000 kg and omits tank CENTER\n"
+  files = flight_example().edited("plan", `8000, "CENTER"`, `8000.001, "CENTRE"`)
+  expect files.check() == CommandResult { exit_code: 2, stderr }
+}
+
+test "stray landing fuel is named ahead of an impossible start" with scenarios {
+  stderr = "holdcheck: plan: stops[1].landing_fuel_kg is given, but the aircraft has no `flight`\n"
+  files = example()
+    .edited("plan", `"11"`, `"99"`)
+    .edited("plan", `"LIS",`, `"LIS", "landing_fuel_kg": {"WING": 0},`)
+  expect files.check() == CommandResult { exit_code: 2, stderr }
 }

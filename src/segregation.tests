@@ -99,3 +99,29 @@ test "an unlisted class has just its own line, and hides no other failure" with 
     .having("plan", plan)
   expect files.check() == CommandResult { exit_code: 1, stdout }
 }
+
+test "the distance between two decks is a straight line, held to the stricter row" with scenarios {
+  plan = `
+    {"aboard": [{"container": "MAIL", "position": "11"}, {"container": "PAINT", "position": "41"}],
+     "stops": [{"name": "FRA", "steps": [{"action": "load", "container": "BLEACH", "position": "31"}]}]}
+    `
+  stdout = """
+    Step  Stop  Action             CG (m)  Result
+       0        start              18.777  ok
+       1  FRA   load BLEACH at 31  18.835  FAIL
+
+    step 1 (FRA, load BLEACH at 31): segregation: BLEACH at 31: classes 5.1 and 6.1 need 1 m between them, but share a container
+    step 1 (FRA, load BLEACH at 31): segregation: PAINT at 41, BLEACH at 31: classes 3 and 5.1 need 3.5 m between them, but are 3.138 m apart
+
+    Never aboard, so not checked: PARTS
+    FAIL: 2 stages checked, 1 failed
+
+    """
+  z_of_31 = `"to": 23.6}, "y": {"from": -1.25, "to": 1.25}, "z": `
+  files = example()
+    .edited("aircraft", z_of_31 + `{"from": 0, "to": 1.2}`, z_of_31 + `{"from": 3.9, "to": 5.1}`)
+    .edited("table", `"8": 1}`, `"8": 1, "3": 3.5}`)
+    .edited("containers", `["5.1"]`, `["5.1", "6.1", "5.1"]`)
+    .having("plan", plan)
+  expect files.check() == CommandResult { exit_code: 1, stdout }
+}
