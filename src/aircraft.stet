@@ -36,10 +36,10 @@ pub data Flight is Json {
 pub data Tank is Json { max_weight_kg: Weight, arm_m: Coordinate }
 
 // Between two points, each limit runs in a straight line.
-pub type Envelope = List<Point>
+pub type Envelope = List<EnvelopePoint>
   where it.size >= 2, "needs two or more points",
     every i in 1..it.size { it[i - 1].weight_kg < it[i].weight_kg },
     "must be in strictly rising `weight_kg`"
 
-pub data Point is Json { weight_kg: Weight, forward: Coordinate, aft: Coordinate }
+pub data EnvelopePoint is Json { weight_kg: Weight, forward: Coordinate, aft: Coordinate }
   where forward <= aft, "can't have `forward` behind `aft`"

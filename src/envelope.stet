@@ -1,5 +1,5 @@
 // Where the center of gravity may be at takeoff and landing, which depends on the weight.
-import ./aircraft { Envelope, Point }
+import ./aircraft { Envelope, EnvelopePoint }
 import ./balance { Mass }
 import ./units { Meters }
 
@@ -25,7 +25,7 @@ pub fn find_excursion(envelope: Envelope, mass: Mass) -> Excursion? {
   :beyond_ends
 }
 
-fn excursion_between(low: Point, high: Point, mass: Mass) -> Excursion? {
+fn excursion_between(low: EnvelopePoint, high: EnvelopePoint, mass: Mass) -> Excursion? {
   proved require low.weight_kg < high.weight_kg and spans(low, high, mass.grams)
   claim (result is none) == is_within(low, high, mass.grams, mass.moment)
   claim if result is some(found) { is_past_limit(low, high, mass.grams, mass.moment, found) }
@@ -68,32 +68,34 @@ fn excursion_between(low: Point, high: Point, mass: Mass) -> Excursion? {
 
 // What follows is for claims. Its weights are in grams, and its lengths in millimeters.
 
-spec fn spans(low: Point, high: Point, weight: Int) -> Bool {
+spec fn spans(low: EnvelopePoint, high: EnvelopePoint, weight: Int) -> Bool {
   low.weight_kg.units <= weight <= high.weight_kg.units
 }
 
-spec fn rise(low: Point, high: Point) -> Int { high.weight_kg.units - low.weight_kg.units }
+spec fn rise(low: EnvelopePoint, high: EnvelopePoint) -> Int {
+  high.weight_kg.units - low.weight_kg.units
+}
 
 // A limit starts at the lower point's, and moves at a steady rate to the higher point's. These give
 // it times the rise, so as not to divide.
-spec fn forward_limit(low: Point, high: Point, weight: Int) -> Int {
+spec fn forward_limit(low: EnvelopePoint, high: EnvelopePoint, weight: Int) -> Int {
   low.forward.units * rise(low, high)
     + (high.forward.units - low.forward.units) * (weight - low.weight_kg.units)
 }
 
-spec fn aft_limit(low: Point, high: Point, weight: Int) -> Int {
+spec fn aft_limit(low: EnvelopePoint, high: EnvelopePoint, weight: Int) -> Int {
   low.aft.units * rise(low, high)
     + (high.aft.units - low.aft.units) * (weight - low.weight_kg.units)
 }
 
 // The center of gravity, moment / weight, is within both limits at that weight.
-spec fn is_within(low: Point, high: Point, weight: Int, moment: Int) -> Bool {
+spec fn is_within(low: EnvelopePoint, high: EnvelopePoint, weight: Int, moment: Int) -> Bool {
   forward_limit(low, high, weight) * weight
     <= moment * rise(low, high)
     <= aft_limit(low, high, weight) * weight
 }
 
-pub spec fn is_in_envelope(envelope: [Point], weight: Int, moment: Int) -> Bool {
+pub spec fn is_in_envelope(envelope: [EnvelopePoint], weight: Int, moment: Int) -> Bool {
   any i in 1..envelope.size {
     spans(envelope[i - 1], envelope[i], weight)
       and is_within(envelope[i - 1], envelope[i], weight, moment)
@@ -101,7 +103,13 @@ pub spec fn is_in_envelope(envelope: [Point], weight: Int, moment: Int) -> Bool 
 }
 
 // It's past the limit that it says. Both numbers are rounded by less than a millimeter, and apart.
-spec fn is_past_limit(low: Point, high: Point, weight: Int, moment: Int, found: Excursion) -> Bool {
+spec fn is_past_limit(
+  low: EnvelopePoint,
+  high: EnvelopePoint,
+  weight: Int,
+  moment: Int,
+  found: Excursion,
+) -> Bool {
   scale = rise(low, high)
   match found {
     :beyond_ends => false
@@ -117,7 +125,7 @@ spec fn is_past_limit(low: Point, high: Point, weight: Int, moment: Int, found: 
 }
 
 pub spec fn is_true_excursion(
-  envelope: [Point],
+  envelope: [EnvelopePoint],
   weight: Int,
   moment: Int,
   found: Excursion,
@@ -151,7 +159,7 @@ proof fn any_span_decides(envelope: Envelope, at: Int, weight: Int, moment: Int)
   }
 }
 
-proof fn at_an_end(low: Point, high: Point, weight: Int, moment: Int) {
+proof fn at_an_end(low: EnvelopePoint, high: EnvelopePoint, weight: Int, moment: Int) {
   require low.weight_kg < high.weight_kg
   claim if weight == low.weight_kg.units {
     is_within(low, high, weight, moment)

@@ -37,8 +37,8 @@ test "a limit between two millimeters is met exactly, and is shown rounded into 
 
 test "the largest envelope doesn't overflow, and rounds the same way ahead of the datum" {
   envelope: Envelope = [
-    Point { weight_kg: 0.001, forward: 100_000, aft: 100_000 },
-    Point { weight_kg: 1_000_000_000, forward: -100_000, aft: -100_000 },
+    EnvelopePoint { weight_kg: 0.001, forward: 100_000, aft: 100_000 },
+    EnvelopePoint { weight_kg: 1_000_000_000, forward: -100_000, aft: -100_000 },
   ]
   expect find_excursion(envelope, mass_at(1_000_000_000, -100_000)) is none
   expect find_excursion(envelope, mass_at(999_999_999, -100_000)) == :ahead(-100_000, -99_999.999)

@@ -10,39 +10,39 @@ import ./units { Grams, Weight }
 // `ramp` is the aircraft on the ground, and `zero_fuel` is a takeoff's cargo with empty tanks.
 pub type State = ramp | zero_fuel | takeoff | landing
 
-pub data FlightBreach { state: State, grams: Grams, fault: FlightFault }
-pub type FlightFault = overweight(limit: Weight) | envelope(Excursion)
+pub data StateBreach { state: State, grams: Grams, fault: StateFault }
+pub type StateFault = overweight(limit: Weight) | envelope(Excursion)
 
-pub fn flight_breaches(aircraft: Aircraft, stage: Stage) -> List<FlightBreach> {
+pub fn state_breaches(aircraft: Aircraft, stage: Stage) -> List<StateBreach> {
   claim if are_all_weighed(stage.aboard) {
     result.is_empty() == is_within_flight_limits(aircraft, stage)
   }
 
-  claim are_flight_breaches_of(aircraft, stage, result)
+  claim are_state_breaches_of(aircraft, stage, result)
 
   flight = aircraft.flight else return []
   whole = weigh(aircraft, stage.fuel, stage.aboard)
   match stage.move?.action {
-    none | some(:step(_)) => state_breaches(flight, :ramp, whole)
+    none | some(:step(_)) => breaches_in(flight, :ramp, whole)
     some(:takeoff) => {
       unfueled = weigh(aircraft, Fuel.empty(), stage.aboard)
-      state_breaches(flight, :zero_fuel, unfueled) + state_breaches(flight, :takeoff, whole)
+      breaches_in(flight, :zero_fuel, unfueled) + breaches_in(flight, :takeoff, whole)
     }
-    some(:landing(_)) => state_breaches(flight, :landing, whole)
+    some(:landing(_)) => breaches_in(flight, :landing, whole)
   }
 }
 
 // With an unweighed container aboard there's no mass to check, and the stage already fails.
-fn state_breaches(flight: Flight, state: State, weighed: Mass?) -> List<FlightBreach> {
+fn breaches_in(flight: Flight, state: State, weighed: Mass?) -> List<StateBreach> {
   mass = weighed else return []
-  var faults = List<FlightFault>()
+  var faults = List<StateFault>()
   limit = max_weight(flight, state)
   if mass.grams > limit.units { faults.push(:overweight(limit)) }
   if state != :ramp and find_excursion(flight.envelope, mass) is some(excursion) {
     faults.push(:envelope(excursion))
   }
 
-  faults.map(fault => FlightBreach { state, grams: mass.grams, fault })
+  faults.map(fault => StateBreach { state, grams: mass.grams, fault })
 }
 
 fn max_weight(flight: Flight, state: State) -> Weight {
@@ -89,9 +89,9 @@ spec fn is_light_enough(aircraft: Aircraft, flight: Flight, stage: Stage, state:
 }
 
 // The envelope doesn't apply on the ground.
-spec fn is_trimmed(aircraft: Aircraft, flight: Flight, stage: Stage, state: State) -> Bool {
-  state is :ramp
-    or is_in_envelope(
+spec fn breaks_envelope(aircraft: Aircraft, flight: Flight, stage: Stage, state: State) -> Bool {
+  state is not :ramp
+    and not is_in_envelope(
       flight.envelope,
       weight_in(aircraft, stage, state),
       moment_in(aircraft, stage, state),
@@ -102,7 +102,8 @@ pub spec fn is_within_flight_limits(aircraft: Aircraft, stage: Stage) -> Bool {
   flight = aircraft.flight else return true
   every state: State {
     if has_state(stage, state) {
-      is_light_enough(aircraft, flight, stage, state) and is_trimmed(aircraft, flight, stage, state)
+      is_light_enough(aircraft, flight, stage, state)
+        and not breaks_envelope(aircraft, flight, stage, state)
     }
   }
 }
@@ -116,14 +117,14 @@ spec fn is_true_breach(
   aircraft: Aircraft,
   flight: Flight,
   stage: Stage,
-  breach: FlightBreach,
+  breach: StateBreach,
 ) -> Bool {
   state = breach.state
   has_state(stage, state)
     and breach.grams == weight_in(aircraft, stage, state)
     and match breach.fault {
       :overweight(limit) => limit.units == maximum(flight, state) and breach.grams > limit.units
-      :envelope(excursion) => not is_trimmed(aircraft, flight, stage, state)
+      :envelope(excursion) => breaks_envelope(aircraft, flight, stage, state)
         and is_true_excursion(
           flight.envelope,
           breach.grams,
@@ -134,10 +135,10 @@ spec fn is_true_breach(
 }
 
 // Each is true, and there's one for each rule that a state breaks.
-pub spec fn are_flight_breaches_of(
+pub spec fn are_state_breaches_of(
   aircraft: Aircraft,
   stage: Stage,
-  breaches: [FlightBreach],
+  breaches: [StateBreach],
 ) -> Bool {
   flight = aircraft.flight else return breaches.is_empty()
   if not are_all_weighed(stage.aboard) { return breaches.is_empty() }
@@ -146,7 +147,7 @@ pub spec fn are_flight_breaches_of(
       if has_state(stage, state) {
         (is_light_enough(aircraft, flight, stage, state)
             or any breach in breaches { breach.state == state and breach.fault is :overweight(_) })
-          and (is_trimmed(aircraft, flight, stage, state)
+          and (not breaks_envelope(aircraft, flight, stage, state)
             or any breach in breaches { breach.state == state and breach.fault is :envelope(_) })
       }
     }

@@ -29,16 +29,16 @@ pub fn fill(tanks: Map<Text, Tank>?, given: FuelList?) -> Fuel {
   list = given else fail FuelFault.missing
   faults = tank_faults(known, list)
   if not faults.is_empty() { fail FuelFault.wrong_tanks(faults) }
-  Fuel { grams: total_grams(list), moment: total_moment(known, list) }
+  Fuel { grams: fuel_grams(list), moment: fuel_moment(known, list) }
 }
 
-pub fn total_grams(list: FuelList) -> Grams {
+pub fn fuel_grams(list: FuelList) -> Grams {
   claim result == listed_grams(list)
 
   list.entry_list().sum(entry => i128(entry.value.units))
 }
 
-fn total_moment(tanks: Map<Text, Tank>, list: FuelList) -> i128 {
+fn fuel_moment(tanks: Map<Text, Tank>, list: FuelList) -> i128 {
   proved require every name, _ in list { tanks.has(name) }
   claim result == listed_moment(tanks, list)
   claim -100_000_000 * listed_grams(list) <= result <= 100_000_000 * listed_grams(list)

@@ -54,16 +54,22 @@ pub spec fn are_apart(a: Space, b: Space, least: Distance) -> Bool {
   squared_gap(a.x, b.x) + squared_gap(a.y, b.y) + squared_gap(a.z, b.z) >= square(least.units)
 }
 
-pub spec data Point { x: Int, y: Int, z: Int }
+pub spec data Location { x: Int, y: Int, z: Int }
 
-spec fn is_in(point: Point, space: Space) -> Bool {
-  space.x.from.units <= point.x <= space.x.to.units
-    and space.y.from.units <= point.y <= space.y.to.units
-    and space.z.from.units <= point.z <= space.z.to.units
+spec fn is_in(location: Location, space: Space) -> Bool {
+  space.x.from.units <= location.x <= space.x.to.units
+    and space.y.from.units <= location.y <= space.y.to.units
+    and space.z.from.units <= location.z <= space.z.to.units
 }
 
 // Wherever the goods lie in two spaces, they're no closer than the spaces are said to be.
-pub proof fn no_two_points_are_closer(a: Space, b: Space, least: Distance, p: Point, q: Point) {
+pub proof fn no_two_locations_are_closer(
+  a: Space,
+  b: Space,
+  least: Distance,
+  p: Location,
+  q: Location,
+) {
   require are_apart(a, b, least), is_in(p, a), is_in(q, b)
   claim square(p.x - q.x) + square(p.y - q.y) + square(p.z - q.z) >= square(least.units)
 

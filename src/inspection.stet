@@ -3,12 +3,11 @@ import ./aircraft { Aircraft }
 import ./balance { Balance, balance_of, is_balanced, is_true_balance, total_weight }
 import ./cargo { LimitBreach, Stowed, breaks_limit, is_within_limits, limit_breaches }
 import ./flight {
-  FlightBreach, are_flight_breaches_of, flight_breaches, is_within_flight_limits,
-  is_within_ramp_limit,
+  StateBreach, are_state_breaches_of, is_within_flight_limits, is_within_ramp_limit, state_breaches,
 }
 import ./fuel { Fuel }
 import ./geometry { share_room }
-import ./plan { Partway, Stage, without }
+import ./plan { PartwayHold, Stage, without }
 import ./segregation {
   ClassPair, Conflict, Table, are_listed, are_segregated, is_conflict_between, is_conflict_within,
   is_in_conflict, is_unlisted, may_share_container, speaks_for,
@@ -22,21 +21,21 @@ pub type Breach =
   | overlap(Stowed, Stowed)
   | conflict_between(Stowed, Stowed, Conflict)
 
-// A point partway through a list at which the balance fails.
-pub data Upset { point: Partway, balance: Balance } where balance is not :in_range(_)
+// A hold partway through a list, whose balance fails.
+pub data Upset { hold: PartwayHold, balance: Balance } where balance is not :in_range(_)
 
 pub data Inspection {
   upsets: List<Upset>,
   balance: Balance,
   breaches: List<Breach>,
-  flight_breaches: List<FlightBreach>,
+  state_breaches: List<StateBreach>,
 }
 
 pub fn Inspection.passes(self) -> Bool {
   @upsets.is_empty()
     and @balance is :in_range(_)
     and @breaches.is_empty()
-    and @flight_breaches.is_empty()
+    and @state_breaches.is_empty()
 }
 
 pub fn inspect(aircraft: Aircraft, table: Table, stage: Stage) -> Inspection {
@@ -76,7 +75,7 @@ pub fn inspect(aircraft: Aircraft, table: Table, stage: Stage) -> Inspection {
     upsets: find_upsets(aircraft, stage),
     balance: balance_of(aircraft, stage.fuel, aboard),
     breaches,
-    flight_breaches: flight_breaches(aircraft, stage),
+    state_breaches: state_breaches(aircraft, stage),
   }
 }
 
@@ -87,9 +86,9 @@ fn find_upsets(aircraft: Aircraft, stage: Stage) -> List<Upset> {
   claim are_upsets_of(aircraft, stage, result)
 
   var upsets = List<Upset>()
-  for point in stage.partway {
-    balance = balance_of(aircraft, stage.fuel, point.aboard)
-    if balance is not :in_range(_) { upsets.push(Upset { point, balance }) }
+  for hold in stage.partway {
+    balance = balance_of(aircraft, stage.fuel, hold.aboard)
+    if balance is not :in_range(_) { upsets.push(Upset { hold, balance }) }
   }
 
   upsets
@@ -143,7 +142,7 @@ spec fn are_first_safe(table: Table, aboard: [Stowed], count: Int) -> Bool {
 }
 
 spec fn stays_balanced(aircraft: Aircraft, stage: Stage) -> Bool {
-  every point in stage.partway { is_balanced(aircraft, stage.fuel, point.aboard) }
+  every hold in stage.partway { is_balanced(aircraft, stage.fuel, hold.aboard) }
 }
 
 pub spec fn is_safe(aircraft: Aircraft, table: Table, stage: Stage) -> Bool {
@@ -281,12 +280,12 @@ spec fn names_breaches_of_first(
   }
 }
 
-// Each is true, and there's one for each point that isn't balanced.
+// Each is true, and there's one for each hold that isn't balanced.
 spec fn are_upsets_of(aircraft: Aircraft, stage: Stage, upsets: [Upset]) -> Bool {
-  upsets.map(upset => upset.point)
-      == stage.partway.filter(point => not is_balanced(aircraft, stage.fuel, point.aboard))
+  upsets.map(upset => upset.hold)
+      == stage.partway.filter(hold => not is_balanced(aircraft, stage.fuel, hold.aboard))
     and every upset in upsets {
-      is_true_balance(aircraft, stage.fuel, upset.point.aboard, upset.balance)
+      is_true_balance(aircraft, stage.fuel, upset.hold.aboard, upset.balance)
     }
 }
 
@@ -300,7 +299,7 @@ pub spec fn is_inspection_of(
   aboard = stage.aboard
   is_true_balance(aircraft, stage.fuel, aboard, inspection.balance)
     and are_upsets_of(aircraft, stage, inspection.upsets)
-    and are_flight_breaches_of(aircraft, stage, inspection.flight_breaches)
+    and are_state_breaches_of(aircraft, stage, inspection.state_breaches)
     and names_breaches_of_first(table, aboard, aboard.size, inspection.breaches)
     and every breach in inspection.breaches { is_breach(table, aboard, breach) }
 }

@@ -175,7 +175,7 @@ fn unloading(aboard: [(Text, Text, Container)], names: Names) -> Inputs {
   inputs
 }
 
-test "each point of a list that's out of balance is reported, with what's aboard then" {
+test "each time that a list tips the aircraft is reported, with what's aboard then" {
   ton = container_of(1000)
   inputs = unloading(
     [("A", "P2", ton), ("B", "P4", ton), ("C", "P36", ton), ("D", "P38", ton)],

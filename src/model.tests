@@ -2,7 +2,7 @@
 // kilograms. One kind of world is small, so that ties and clashes are common. The other is large
 // and nearly safe, so that one failure is often all that's wrong with a full hold.
 import random
-import ./aircraft { Aircraft, Flight, Point, Position, Range, Tank }
+import ./aircraft { Aircraft, EnvelopePoint, Flight, Position, Range, Tank }
 import ./cargo { Classes, Container, Dimensions }
 import ./fuel { FuelList }
 import ./geometry { Space, Span }
@@ -209,7 +209,7 @@ fn Flying.flight(self) -> Flight {
     max_zero_fuel_kg: Weight(@maxima["zero-fuel"]),
     max_takeoff_kg: Weight(@maxima["takeoff"]),
     max_landing_kg: Weight(@maxima["landing"]),
-    envelope: @corners.map(corner => Point {
+    envelope: @corners.map(corner => EnvelopePoint {
       weight_kg: Weight(corner.weight),
       forward: Coordinate(corner.forward),
       aft: Coordinate(corner.aft),

@@ -45,11 +45,11 @@ pub type Action = step(Step) | takeoff | landing(FuelList?)
 pub data Move { stop: Text, action: Action }
 
 // A stage's number is its place in the list of stages. Stage 0 is the start, which has no move.
-pub data Stage { move: Move?, fuel: Fuel, aboard: List<Stowed>, partway: List<Partway> = [] }
+pub data Stage { move: Move?, fuel: Fuel, aboard: List<Stowed>, partway: List<PartwayHold> = [] }
 
 // A list's containers come off one at a time. This is the hold after one of them, other than the
 // last.
-pub data Partway { last_off: Text, aboard: List<Stowed> }
+pub data PartwayHold { last_off: Text, aboard: List<Stowed> }
 
 // A step that can't be carried out leaves no stage to check.
 pub data ImpossibleStep { number: Int, move: Move?, obstacle: Obstacle }
@@ -194,23 +194,26 @@ fn after_unloading(aboard: [Stowed], names: [Text]) -> List<Stowed> {
   left
 }
 
-fn partway_through(aboard: [Stowed], action: Action) -> List<Partway> {
+fn partway_through(aboard: [Stowed], action: Action) -> List<PartwayHold> {
   claim are_partway(aboard, action, result)
 
   :step(:unload(removal)) = action else return []
   names = removal.names()
-  var points = List<Partway>()
+  var holds = List<PartwayHold>()
   for at, name in names[..names.size - 1] {
-    invariant every i, point in points {
-      point.last_off == names[i] and point.aboard == without(aboard, names[..i + 1])
+    invariant every i, hold in holds {
+      hold.last_off == names[i] and hold.aboard == without(aboard, names[..i + 1])
     }
 
     proof one_more_off(aboard, names, at)
-    earlier: [Stowed] = if points.last() is some(point) { point.aboard } else { aboard }
-    points.push(Partway { last_off: name, aboard: earlier.filter(stowed => stowed.name != name) })
+    earlier: [Stowed] = if holds.last() is some(hold) { hold.aboard } else { aboard }
+    holds.push(PartwayHold {
+      last_off: name,
+      aboard: earlier.filter(stowed => stowed.name != name),
+    })
   }
 
-  points
+  holds
 }
 
 fn fuel_after(catalog: Catalog, fuel: Fuel, action: Action) -> Fuel {
@@ -306,12 +309,12 @@ spec fn follows(catalog: Catalog, earlier: [Stowed], action: Action, later: [Sto
   }
 }
 
-// There's a point after each of an unload's containers but the last, in order, and no other.
-spec fn are_partway(earlier: [Stowed], action: Action, points: [Partway]) -> Bool {
-  :step(:unload(removal)) = action else return points.is_empty()
+// There's a hold after each of an unload's containers but the last, in order, and no other.
+spec fn are_partway(earlier: [Stowed], action: Action, holds: [PartwayHold]) -> Bool {
+  :step(:unload(removal)) = action else return holds.is_empty()
   names = removal.names()
-  points.size == names.size - 1 and every at, point in points {
-    point.last_off == names[at] and point.aboard == without(earlier, names[..at + 1])
+  holds.size == names.size - 1 and every at, hold in holds {
+    hold.last_off == names[at] and hold.aboard == without(earlier, names[..at + 1])
   }
 }
 

@@ -4,8 +4,8 @@ import unicode
 import ./aircraft { Aircraft, Range }
 import ./balance { Balance, weigh }
 import ./cargo { LimitBreach, Stowed }
-import ./flight { FlightBreach }
-import ./fuel { FuelFault, TankFault, total_grams }
+import ./flight { StateBreach }
+import ./fuel { FuelFault, TankFault, fuel_grams }
 import ./inspection { Breach, Inspection, Upset }
 import ./plan { Action, ImpossibleStep, Move, Stage, StrayLandingFuel }
 import ./segregation { Conflict }
@@ -192,7 +192,7 @@ fn describe(action: Action) -> Text {
       [name] => "unload {name}"
       several => "unload {several.size} containers"
     }
-    :step(:fuel(fueling)) => "fuel to {total_kilograms(total_grams(fueling.fuel_kg))}"
+    :step(:fuel(fueling)) => "fuel to {total_kilograms(fuel_grams(fueling.fuel_kg))}"
     :takeoff => "takeoff"
     :landing(_) => "landing"
   }
@@ -209,9 +209,9 @@ fn failures(range: Range, stage: Stage, inspection: Inspection) -> List<Failure>
 
   // There's one for each upset and then each breach, in order, then one for the balance unless it's
   // in range, and then one for each breach of the limits in `flight`.
-  claim result.size == count_before_flight(inspection) + inspection.flight_breaches.size
+  claim result.size == count_before_states(inspection) + inspection.state_breaches.size
   claim every at, upset in inspection.upsets {
-    is_about_balance(result[at], upset.point.aboard, upset.balance)
+    is_about_balance(result[at], upset.hold.aboard, upset.balance)
   }
 
   claim every at, breach in inspection.breaches {
@@ -222,8 +222,8 @@ fn failures(range: Range, stage: Stage, inspection: Inspection) -> List<Failure>
     is_about_balance(result[count_before_balance(inspection)], stage.aboard, inspection.balance)
   }
 
-  claim every at, breach in inspection.flight_breaches {
-    is_about_flight(result[count_before_flight(inspection) + at], stage.aboard, breach)
+  claim every at, breach in inspection.state_breaches {
+    is_about_state(result[count_before_states(inspection) + at], stage.aboard, breach)
   }
 
   var found = inspection.upsets.map(upset => upset_failure(range, upset))
@@ -232,7 +232,7 @@ fn failures(range: Range, stage: Stage, inspection: Inspection) -> List<Failure>
     found.push(failure)
   }
 
-  found + inspection.flight_breaches.map(breach => flight_failure(stage.aboard, breach))
+  found + inspection.state_breaches.map(breach => state_failure(stage.aboard, breach))
 }
 
 // Everything aboard has a part in the balance, so all of it is named.
@@ -252,11 +252,11 @@ fn balance_failure(range: Range, aboard: [Stowed], balance: Balance) -> Failure?
 
 fn upset_failure(range: Range, upset: Upset) -> Failure {
   failure =
-    balance_failure(range, upset.point.aboard, upset.balance) else panic("an upset isn't in range")
-  Failure { ..failure, detail: "{failure.detail}, once {upset.point.last_off} is off" }
+    balance_failure(range, upset.hold.aboard, upset.balance) else panic("an upset isn't in range")
+  Failure { ..failure, detail: "{failure.detail}, once {upset.hold.last_off} is off" }
 }
 
-fn flight_failure(aboard: [Stowed], breach: FlightBreach) -> Failure {
+fn state_failure(aboard: [Stowed], breach: StateBreach) -> Failure {
   state = match breach.state {
     :ramp => "ramp"
     :zero_fuel => "zero-fuel"
@@ -396,11 +396,11 @@ spec fn count_before_balance(inspection: Inspection) -> Int {
   inspection.upsets.size + inspection.breaches.size
 }
 
-spec fn count_before_flight(inspection: Inspection) -> Int {
+spec fn count_before_states(inspection: Inspection) -> Int {
   count_before_balance(inspection) + if inspection.balance is :in_range(_) { 0 } else { 1 }
 }
 
-spec fn is_about_flight(failure: Failure, aboard: [Stowed], breach: FlightBreach) -> Bool {
+spec fn is_about_state(failure: Failure, aboard: [Stowed], breach: StateBreach) -> Bool {
   match breach.fault {
     :overweight(_) => is_about(failure, "aircraft weight", aboard)
     :envelope(_) => is_about(failure, "envelope", aboard)

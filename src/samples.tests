@@ -1,6 +1,6 @@
 // Sample values for the tests that call functions. Those that run the command use command.tests.
 import json
-import ./aircraft { Aircraft, Envelope, Flight, Point, Position, Range, Tank }
+import ./aircraft { Aircraft, Envelope, EnvelopePoint, Flight, Position, Range, Tank }
 import ./cargo { Classes, Container, Dimensions, Stowage, Stowed }
 import ./fuel { FuelList }
 import ./geometry { Space, Span }
@@ -61,9 +61,9 @@ pub fn fuel_of(wing: FuelWeight, tail: FuelWeight) -> FuelList {
 // It widens up to 11,000 kg, and then narrows.
 pub fn sample_envelope() -> Envelope {
   [
-    Point { weight_kg: 9000, forward: 19.5, aft: 20.5 },
-    Point { weight_kg: 11_000, forward: 19.5, aft: 21 },
-    Point { weight_kg: 14_000, forward: 20, aft: 20.5 },
+    EnvelopePoint { weight_kg: 9000, forward: 19.5, aft: 20.5 },
+    EnvelopePoint { weight_kg: 11_000, forward: 19.5, aft: 21 },
+    EnvelopePoint { weight_kg: 14_000, forward: 20, aft: 20.5 },
   ]
 }
 

@@ -140,7 +140,7 @@ spec fn are_all_safe(inputs: Inputs, stages: [Stage]) -> Bool {
   every stage in stages { is_safe(inputs.aircraft, inputs.table, stage) }
 }
 
-// This goes by the step's own names, and not by the points that the stage has.
+// This goes by the step's own names, and not by the partway holds that the stage has.
 spec fn unloads_safely(inputs: Inputs, earlier: Stage, later: Stage) -> Bool {
   some(:step(:unload(removal))) = later.move?.action else return true
   names = removal.names()
