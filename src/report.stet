@@ -5,12 +5,22 @@ import ./aircraft { Aircraft, Range }
 import ./balance { Balance, weigh }
 import ./cargo { LimitBreach, Stowed }
 import ./flight { StateBreach }
-import ./fuel { FuelFault, TankFault, fuel_grams }
+import ./fuel { FuelFault, TankFault }
 import ./inspection { Breach, Inspection, Upset }
-import ./plan { Action, ImpossibleStep, Move, Stage, StrayLandingFuel }
+import ./plan { ImpossibleStep, Move, Stage, StrayLandingFuel }
 import ./segregation { Conflict }
-import ./units { Grams, Kilograms, Meters }
+import ./units { Meters }
 import ./verdict { Inputs, Verdict }
+import ./wording { describe, grams_as_kg, meters, step_label }
+
+table Column | heading: Str  | alignment: unicode.Align {
+  step       | "Step"        | :right
+  stop       | "Stop"        | :left
+  action     | "Action"      | :left
+  weight     | "Weight (kg)" | :right
+  center     | "CG (m)"      | :right
+  outcome    | "Result"      | :left
+}
 
 // One line of the report, apart from its step.
 data Failure { rule: Text, containers: List<Stowed>, detail: Text }
@@ -50,7 +60,8 @@ pub fn explain(impossible: ImpossibleStep) -> Text {
     :already_aboard(name) => "container {name} is already aboard"
     :not_aboard(name) => "container {name} isn't aboard"
     :bad_fuel(fault) => "{field} {fuel_fault(fault)}"
-    :gained_fuel(takeoff, landing) => "{field} totals {total_kilograms(landing)}, more than the takeoff's {total_kilograms(takeoff)}"
+    :gained_fuel(takeoff, landing) =>
+      "{field} totals {grams_as_kg(landing)}, more than the takeoff's {grams_as_kg(takeoff)}"
   }
 
   "{step_label(impossible.number, impossible.move)}: {reason}"
@@ -79,7 +90,7 @@ fn tank_fault(fault: TankFault) -> Text {
   match fault {
     :unknown(name) => "names unknown tank {name}"
     :omitted(name) => "omits tank {name}"
-    :overfilled(name, capacity) => "fills tank {name} past its {kilograms(capacity)}"
+    :overfilled(name, capacity) => "fills tank {name} past its {grams_as_kg(capacity.units)}"
   }
 }
 
@@ -90,30 +101,23 @@ fn failure_line(number: Int, move: Move?, failure: Failure) -> Text {
   line("{step_label(number, move)}: {failure.rule}: {names(failure.containers)}: {failure.detail}")
 }
 
-// The column of weights is only there for an aircraft with `flight`.
 fn stage_table(aircraft: Aircraft, verdict: Verdict) -> Text {
-  has_weights = aircraft.flight is not none
-  var rows: List<List<Text>> = [["Step", "Stop", "Action", "CG (m)", "Result"]]
-  var alignments: List<unicode.Align> = [:right, :left, :left, :right, :left]
-  if has_weights {
-    rows[0].insert(3, "Weight (kg)")
-    alignments.insert(3, :right)
-  }
-
+  // The column of weights is only there for an aircraft with `flight`.
+  columns = Column.all.filter(column => column != :weight or aircraft.flight is not none)
+  var rows: List<List<Text>> = [columns.map(column => "{column.heading}")]
   for number, stage in verdict.stages {
     inspection = verdict.inspections[number]
-    var row: List<Text> = [
-      "{number}",
-      stage.move?.stop else "",
-      stage.move.map(move => describe(move.action)) else "start",
-      center(inspection.balance),
-      if inspection.passes() { "ok" } else { "FAIL" },
-    ]
-    if has_weights { row.insert(3, whole_weight(aircraft, stage)) }
-    rows.push(row)
+    rows.push(columns.map(column => match column {
+      :step => "{number}"
+      :stop => stage.move?.stop else ""
+      :action => stage.move.map(move => describe(move.action)) else "start"
+      :weight => whole_weight(aircraft, stage)
+      :center => center(inspection.balance)
+      :outcome => if inspection.passes() { "ok" } else { "FAIL" }
+    }))
   }
 
-  unicode.format_table(rows, alignments)
+  unicode.format_table(rows, columns.map(column => column.alignment))
 }
 
 // In kilograms, rounded up.
@@ -178,24 +182,6 @@ fn never_aboard(inputs: Inputs, verdict: Verdict) -> List<Text> {
   }
 
   inputs.containers.keys().filter(name => not carried.has(name))
-}
-
-fn step_label(number: Int, move: Move?) -> Text {
-  made = move else return "step {number} (start)"
-  "step {number} ({made.stop}, {describe(made.action)})"
-}
-
-fn describe(action: Action) -> Text {
-  match action {
-    :step(:load(placement)) => "load {placement.container} at {placement.position}"
-    :step(:unload(removal)) => match removal.names() {
-      [name] => "unload {name}"
-      several => "unload {several.size} containers"
-    }
-    :step(:fuel(fueling)) => "fuel to {total_kilograms(fuel_grams(fueling.fuel_kg))}"
-    :takeoff => "takeoff"
-    :landing(_) => "landing"
-  }
 }
 
 fn names(containers: [Stowed]) -> Text {
@@ -264,9 +250,9 @@ fn state_failure(aboard: [Stowed], breach: StateBreach) -> Failure {
     :landing => "landing"
   }
 
-  weight = total_kilograms(breach.grams)
+  weight = grams_as_kg(breach.grams)
   detail = match breach.fault {
-    :overweight(limit) => "weight {weight} is over the limit, {kilograms(limit)}"
+    :overweight(limit) => "weight {weight} is over the limit, {grams_as_kg(limit.units)}"
     :envelope(:beyond_ends) => "weight {weight} is outside the envelope"
     :envelope(:ahead(cg, limit)) => "{ahead_of(cg, limit)} at {weight}"
     :envelope(:behind(cg, limit)) => "{behind(cg, limit)} at {weight}"
@@ -307,7 +293,7 @@ fn limit_failure(stowed: Stowed, breach: LimitBreach) -> Failure {
     :missing_weight => ("missing weight", "the containers file gives no weight")
     :too_heavy(weight) => (
       "weight limit",
-      "{kilograms(weight)} is over the position's {kilograms(stowed.position.max_weight_kg)}",
+      "{grams_as_kg(weight.units)} is over the position's {grams_as_kg(stowed.position.max_weight_kg.units)}",
     )
     :too_large => {
       size = stowed.container.size_m
@@ -334,14 +320,6 @@ fn conflict_failure(containers: [Stowed], conflict: Conflict) -> Failure {
   }
 
   Failure { rule: "segregation", containers, detail }
-}
-
-fn meters(length: Meters) -> Text { "{length} m".without_trailing_zeros() }
-
-fn kilograms(weight: Kilograms) -> Text { "{weight} kg".without_trailing_zeros() }
-
-fn total_kilograms(grams: Grams) -> Text {
-  "{grams / 1000}.{Int(grams % 1000).zero_pad(3)} kg".without_trailing_zeros()
 }
 
 fn dimensions(sides: [Meters]) -> Text {
