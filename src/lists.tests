@@ -2,7 +2,8 @@
 import server/scenarios { CommandResult }
 import ./cargo { Container }
 import ./command { Files, container_json, flight_example, freighter, json_object }
-import ./plan { ImpossibleStep, Names, Placement, Plan, Stop }
+import ./plan { Names, Placement, Plan, Stop }
+import ./refusal { ImpossibleStep }
 import ./samples {
   container_of, failures_in, flight_inputs, fuel_of, fuel_to, load, loads_of, passed_stages,
   report_on, sample_inputs, seesaw, unload_list,
@@ -228,11 +229,11 @@ test "of a list, the first container that isn't aboard when its turn comes is na
   (names, missing): (Names, Text) =
     each((["B", "A"], "B"), (["A", "Z", "B"], "Z"), (["A", "A", "B"], "A"), (["A", "B", "A"], "B"))
   stops: List<Stop> = [Stop { name: "FRA", steps: [load("A", "P2"), unload_list(names)] }]
-  expect loads_of(Plan { stops }) fails ImpossibleStep {
+  expect loads_of(Plan { stops }) fails :impossible(ImpossibleStep {
     number: 2,
     obstacle: :not_aboard(name),
     ..,
-  } and name == missing
+  }) and name == missing
 }
 
 test "a list that takes off an unweighed container is then held to the ramp limit" with scenarios {

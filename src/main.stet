@@ -10,7 +10,7 @@ import scan
 import system
 import ./aircraft { Aircraft }
 import ./cargo { Container }
-import ./plan { ImpossibleStep, Plan, StrayLandingFuel }
+import ./plan { Plan }
 import ./report
 import ./segregation { Table, has_every_row }
 import ./verdict { Inputs, judge }
@@ -108,13 +108,8 @@ fn run(options: Options) -> u8 {
   }
 
   inputs = read_inputs(options)
-  verdict = judge(inputs) catch e {
-    reason = match e {
-      ImpossibleStep(impossible) => report.explain(impossible)
-      StrayLandingFuel(stray) => report.explain_stray(stray)
-    }
-
-    fail NoVerdict { message: "{options.plan.text()}: {reason}" }
+  verdict = judge(inputs) catch refusal {
+    fail NoVerdict { message: "{options.plan.text()}: {refusal.message()}" }
   }
 
   io.write_stdout(report.write(inputs, verdict)) catch e {

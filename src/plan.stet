@@ -2,8 +2,8 @@
 import json { Json }
 import ./aircraft { Position, Tank }
 import ./cargo { Container, Stowage, Stowed }
-import ./fuel { Fuel, FuelFault, FuelList, can_fill, fill, is_fuel_of, listed_grams, stops_filling }
-import ./units { Grams }
+import ./fuel { Fuel, FuelList, can_fill, fill, is_fuel_of, listed_grams, stops_filling }
+import ./refusal { ImpossibleStep, Obstacle, Refusal }
 
 // `fuel_kg` and `aboard` are what the aircraft arrives with at its first stop.
 pub data Plan { fuel_kg: FuelList? = none, aboard: List<Placement> = [], stops: List<Stop> }
@@ -51,38 +51,23 @@ pub data Stage { move: Move?, fuel: Fuel, aboard: List<Stowed>, partway: List<Pa
 // last.
 pub data PartwayHold { last_off: Text, aboard: List<Stowed> }
 
-// A step that can't be carried out leaves no stage to check.
-pub data ImpossibleStep { number: Int, move: Move?, obstacle: Obstacle }
-
-pub type Obstacle =
-  | unknown_container(Text)
-  | unknown_position(Text)
-  | already_aboard(Text)
-  | not_aboard(Text)
-  | bad_fuel(FuelFault)
-  | gained_fuel(takeoff: Grams, landing: Grams)
-
-// The stop at this index gives landing fuel, but no landing is checked there.
-pub data StrayLandingFuel { stop: Int }
-
 pub fn Plan.stages(self, catalog: Catalog) -> List<Stage> {
   claim succeeds == can_be_carried_out(self, catalog)
   claim if succeeds { are_stages_of(self, catalog, result) }
-  claim if fails ImpossibleStep(step) { is_first_impossible(self, catalog, step) }
-  claim if fails StrayLandingFuel(stray) { has_stray_fuel(self, catalog, stray.stop) }
+  claim if fails Refusal(refusal) { is_true_refusal(self, catalog, refusal) }
 
   for at, stop in @stops {
     if stop.landing_fuel_kg is not none and not catalog.lands_at(at) {
-      fail StrayLandingFuel { stop: at }
+      fail Refusal.stray_landing_fuel(at)
     }
   }
 
   start_fuel = fill(catalog.tanks, @fuel_kg) catch fault {
-    fail ImpossibleStep { number: 0, move: none, obstacle: :bad_fuel(fault) }
+    fail Refusal.impossible(ImpossibleStep { number: 0, move: none, obstacle: :bad_fuel(fault) })
   }
 
   start = starting_load(catalog, @aboard) catch obstacle {
-    fail ImpossibleStep { number: 0, move: none, obstacle }
+    fail Refusal.impossible(ImpossibleStep { number: 0, move: none, obstacle })
   }
 
   moves = @moves(catalog)
@@ -106,11 +91,11 @@ pub fn Plan.stages(self, catalog: Catalog) -> List<Stage> {
       == can_follow(catalog, done, move.action)
 
     aboard = after(catalog, stages[at].aboard, move.action) catch obstacle {
-      fail ImpossibleStep { number: at + 1, move, obstacle }
+      fail Refusal.impossible(ImpossibleStep { number: at + 1, move, obstacle })
     }
 
     fuel = fuel_after(catalog, stages[at].fuel, move.action) catch obstacle {
-      fail ImpossibleStep { number: at + 1, move, obstacle }
+      fail Refusal.impossible(ImpossibleStep { number: at + 1, move, obstacle })
     }
 
     partway = partway_through(stages[at].aboard, move.action)
@@ -415,7 +400,7 @@ spec fn can_fuel_through(plan: Plan, catalog: Catalog, number: Int) -> Bool {
   }
 }
 
-pub spec fn has_stray_fuel(plan: Plan, catalog: Catalog, stop: Int) -> Bool {
+spec fn has_stray_fuel(plan: Plan, catalog: Catalog, stop: Int) -> Bool {
   0 <= stop < plan.stops.size
     and plan.stops[stop].landing_fuel_kg is not none
     and (stop == 0 or catalog.tanks is none)
@@ -499,7 +484,7 @@ spec fn stops_fueling(plan: Plan, catalog: Catalog, number: Int, obstacle: Obsta
   }
 }
 
-pub spec fn is_first_impossible(plan: Plan, catalog: Catalog, named: ImpossibleStep) -> Bool {
+spec fn is_first_impossible(plan: Plan, catalog: Catalog, named: ImpossibleStep) -> Bool {
   moves = moves_of(plan, catalog)
   number = named.number
   is_about_fuel = stops_fueling(plan, catalog, number, named.obstacle)
@@ -512,6 +497,13 @@ pub spec fn is_first_impossible(plan: Plan, catalog: Catalog, named: ImpossibleS
     and are_possible(catalog, done)
     and can_fuel_through(plan, catalog, number - 1)
     and (is_about_fuel or stands_in_way(catalog, done, move.action, named.obstacle))
+}
+
+pub spec fn is_true_refusal(plan: Plan, catalog: Catalog, refusal: Refusal) -> Bool {
+  match refusal {
+    :impossible(step) => is_first_impossible(plan, catalog, step)
+    :stray_landing_fuel(stop) => has_stray_fuel(plan, catalog, stop)
+  }
 }
 
 spec fn count_steps(stops: [Stop]) -> Int { stops.sum(stop => stop.steps.size) }

@@ -2,8 +2,7 @@
 import server/scenarios { CommandResult }
 import ./command { example, flight_example, full_freighter }
 import ./fuel { FuelList }
-import ./plan { ImpossibleStep, Move, Obstacle, Placement, Plan, Stop, StrayLandingFuel }
-import ./report { explain, explain_stray }
+import ./plan { Placement, Plan, Stop }
 import ./samples { flight_inputs, fuel_of, fuel_to, load, loads_of, sample_inputs, unload }
 import ./units { FuelWeight }
 import ./verdict { Inputs, judge }
@@ -19,7 +18,7 @@ test "a step that can't be carried out is refused, with its number in the whole 
     Stop { name: "FRA", steps: [load("A", "P2")] },
     Stop { name: "DXB", steps: [step] },
   ]
-  _ = loads_of(Plan { stops }) catch ImpossibleStep(e) {
+  _ = loads_of(Plan { stops }) catch :impossible(e) {
     expect e
       == ImpossibleStep { number: 2, move: Move { stop: "DXB", action: :step(step) }, obstacle }
     return
@@ -30,11 +29,11 @@ test "a step that can't be carried out is refused, with its number in the whole 
 
 test "a container can't start in two places" {
   aboard = ["P2", "P4"].map(position => Placement { container: "A", position })
-  expect loads_of(Plan { aboard, stops: [] }) fails ImpossibleStep {
+  expect loads_of(Plan { aboard, stops: [] }) fails :impossible(ImpossibleStep {
     number: 0,
     move: none,
     obstacle: :already_aboard("A"),
-  }
+  })
 }
 
 test "of several impossible steps, the first is named" {
@@ -42,16 +41,15 @@ test "of several impossible steps, the first is named" {
     Stop { name: "FRA", steps: [load("A", "P2"), unload("A"), unload("A"), load("Z", "P4")] },
     Stop { name: "DXB", steps: [unload("B")] },
   ]
-  expect loads_of(Plan { stops }) fails ImpossibleStep { number: 3, obstacle: :not_aboard("A"), .. }
+  expect loads_of(Plan { stops }) fails :impossible(ImpossibleStep {
+    number: 3,
+    obstacle: :not_aboard("A"),
+    ..,
+  })
 }
 
 fn refusal_of(inputs: Inputs) -> Text {
-  _ = judge(inputs) catch e {
-    return match e {
-      ImpossibleStep(impossible) => explain(impossible)
-      StrayLandingFuel(stray) => explain_stray(stray)
-    }
-  }
+  _ = judge(inputs) catch refusal { return refusal.message() }
 
   panic("the plan got a verdict")
 }

@@ -5,9 +5,8 @@ import ./aircraft { Aircraft, Range }
 import ./balance { Balance, weigh }
 import ./cargo { LimitBreach, Stowed }
 import ./flight { StateBreach }
-import ./fuel { FuelFault, TankFault }
 import ./inspection { Breach, Inspection, Upset }
-import ./plan { ImpossibleStep, Move, Stage, StrayLandingFuel }
+import ./plan { Move, Stage }
 import ./segregation { Conflict }
 import ./units { Meters }
 import ./verdict { Inputs, Verdict }
@@ -50,48 +49,6 @@ pub fn write(inputs: Inputs, verdict: Verdict) -> Text {
   }
 
   report + ending(inputs, verdict)
-}
-
-pub fn explain(impossible: ImpossibleStep) -> Text {
-  field = if impossible.move?.action is some(:landing(_)) { "landing_fuel_kg" } else { "fuel_kg" }
-  reason = match impossible.obstacle {
-    :unknown_container(name) => "container {name} isn't in the containers file"
-    :unknown_position(name) => "position {name} isn't in the aircraft file"
-    :already_aboard(name) => "container {name} is already aboard"
-    :not_aboard(name) => "container {name} isn't aboard"
-    :bad_fuel(fault) => "{field} {fuel_fault(fault)}"
-    :gained_fuel(takeoff, landing) =>
-      "{field} totals {grams_as_kg(landing)}, more than the takeoff's {grams_as_kg(takeoff)}"
-  }
-
-  "{step_label(impossible.number, impossible.move)}: {reason}"
-}
-
-pub fn explain_stray(stray: StrayLandingFuel) -> Text {
-  reason: Text = if stray.stop == 0 {
-    "is given, but this is the first stop"
-  } else {
-    fuel_fault(:no_flight)
-  }
-
-  "stops[{stray.stop}].landing_fuel_kg {reason}"
-}
-
-// What's wrong with a list of fuel, to follow the name of its field.
-fn fuel_fault(fault: FuelFault) -> Text {
-  match fault {
-    :no_flight => "is given, but the aircraft has no `flight`"
-    :missing => "is needed, since the aircraft has `flight`"
-    :wrong_tanks(faults) => faults.map(tank_fault).join(" and ")
-  }
-}
-
-fn tank_fault(fault: TankFault) -> Text {
-  match fault {
-    :unknown(name) => "names unknown tank {name}"
-    :omitted(name) => "omits tank {name}"
-    :overfilled(name, capacity) => "fills tank {name} past its {grams_as_kg(capacity.units)}"
-  }
 }
 
 // Names come from the files, and one with a line break or an escape could forge a verdict.

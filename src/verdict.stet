@@ -8,9 +8,10 @@ import ./inspection {
   unloading_breaks_only_balance,
 }
 import ./plan {
-  Catalog, ImpossibleStep, Plan, Stage, StrayLandingFuel, are_stages_of, can_be_carried_out,
-  has_leg, has_stray_fuel, is_first_impossible, no_leg_is_skipped, without,
+  Catalog, Plan, Stage, are_stages_of, can_be_carried_out, has_leg, is_true_refusal,
+  no_leg_is_skipped, without,
 }
+import ./refusal { Refusal }
 import ./segregation { Table }
 
 // The contents of the four files.
@@ -36,11 +37,7 @@ fn Inputs.catalog(self) -> Catalog {
 pub fn judge(inputs: Inputs) -> Verdict {
   // Only an impossible step or stray landing fuel keeps a plan from getting a verdict.
   claim succeeds == can_be_carried_out(inputs.plan, inputs.catalog())
-  claim if fails ImpossibleStep(step) { is_first_impossible(inputs.plan, inputs.catalog(), step) }
-  claim if fails StrayLandingFuel(stray) {
-    has_stray_fuel(inputs.plan, inputs.catalog(), stray.stop)
-  }
-
+  claim if fails Refusal(refusal) { is_true_refusal(inputs.plan, inputs.catalog(), refusal) }
   claim if succeeds { are_stages_of(inputs.plan, inputs.catalog(), result.stages) }
   claim if succeeds {
     every number, stage in result.stages {
