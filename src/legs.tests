@@ -1,7 +1,7 @@
 // The takeoff and the landing between two stops, and the warning of a takeoff that has no leg.
 import server/scenarios { CommandResult }
 import ./command { container_json, flight_example, freighter }
-import ./plan { Catalog, Move, Plan, Step, Stop }
+import ./plan { Step }
 import ./samples {
   fuel_of, fuel_to, leg_inputs, load, report_on, sample_tanks, unload, unload_list,
 }

@@ -6,6 +6,7 @@ import ./balance { Balance, weigh }
 import ./cargo { LimitBreach, Stowed }
 import ./flight { StateBreach }
 import ./inspection { Breach, Inspection, Upset }
+import ./legs { lands_and_then_only_unloads, may_fly_on }
 import ./plan { Move, Stage }
 import ./segregation { Conflict }
 import ./units { Meters }
@@ -109,15 +110,6 @@ fn ending(inputs: Inputs, verdict: Verdict) -> Text {
   }
 
   text + line(summary(verdict))
-}
-
-// A plan can't say whether the aircraft flies on, so this goes by the last thing that it does other
-// than unload.
-fn may_fly_on(stages: [Stage]) -> Bool {
-  claim result == not lands_and_then_only_unloads(stages)
-
-  latest = stages.last_where(stage => stage.move?.action is not some(:step(:unload(_))))
-  latest?.move?.action is not some(:landing(_))
 }
 
 fn takeoff_warning(verdict: Verdict) -> Text {
@@ -284,14 +276,6 @@ fn dimensions(sides: [Meters]) -> Text {
 }
 
 // What follows is for claims.
-
-spec fn lands_and_then_only_unloads(stages: [Stage]) -> Bool {
-  any landed, stage in stages {
-    stage.move?.action is some(:landing(_)) and every later in landed + 1..stages.size {
-      stages[later].move?.action is some(:step(:unload(_)))
-    }
-  }
-}
 
 spec fn lines_for(number: Size, move: Move?, found: [Failure]) -> [u8] {
   found.flat_map(failure => failure_line(number, move, failure).bytes)

@@ -7,10 +7,8 @@ import ./inspection {
   Inspection, inspect, is_inspection_of, is_safe, is_safe_without, unloading_adds_no_weight,
   unloading_breaks_only_balance,
 }
-import ./plan {
-  Catalog, Plan, Stage, are_stages_of, can_be_carried_out, has_leg, is_true_refusal,
-  no_leg_is_skipped, without,
-}
+import ./legs { has_leg, no_leg_is_skipped }
+import ./plan { Catalog, Plan, Stage, are_stages_of, can_be_carried_out, is_true_refusal, without }
 import ./refusal { Refusal }
 import ./segregation { Table }
 
