@@ -2,7 +2,11 @@
 import json { Json }
 import ./aircraft { Position, Tank }
 import ./cargo { Container, Stowage, Stowed }
-import ./fuel { Fuel, FuelList, can_fill, fill, is_fuel_of, listed_grams, stops_filling }
+import ./fuel { Fuel, FuelList, fill, is_fuel_of }
+import ./history {
+  can_be_carried_out, can_fuel_through, history_allows, history_allows_all, is_left_by,
+  is_true_refusal, loads_for, steps_through, stops_start,
+}
 import ./refusal { ImpossibleStep, Obstacle, Refusal }
 
 // `fuel_kg` and `aboard` are what the aircraft arrives with at its first stop.
@@ -75,7 +79,7 @@ pub fn Plan.stages(self, catalog: Catalog) -> List<Stage> {
   for at, move in moves {
     // Each stage so far follows from the one before it, by that step's move.
     invariant every i in 0..at { leads_to(catalog, stages[i], moves[i], stages[i + 1]) }
-    invariant are_possible(catalog, steps_through(self, catalog, at))
+    invariant history_allows_all(catalog, steps_through(self, catalog, at))
     invariant is_left_by(steps_through(self, catalog, at), stages[at].aboard)
     invariant can_fuel_through(self, catalog, at)
     invariant every i in 0..=at {
@@ -87,8 +91,8 @@ pub fn Plan.stages(self, catalog: Catalog) -> List<Stage> {
     spec steps = steps_through(self, catalog, moves.size)
     prove identical(steps[..done.size], done) and identical(steps[done.size], move.action)
     prove identical(steps_through(self, catalog, at + 1), done + [move.action])
-    prove is_possible(catalog, stages[at].aboard, move.action)
-      == can_follow(catalog, done, move.action)
+    prove hold_allows(catalog, stages[at].aboard, move.action)
+      == history_allows(catalog, done, move.action)
 
     aboard = after(catalog, stages[at].aboard, move.action) catch obstacle {
       fail Refusal.impossible(ImpossibleStep { number: at + 1, move, obstacle })
@@ -124,14 +128,14 @@ fn Plan.moves(self, catalog: Catalog) -> List<Move> {
 }
 
 fn starting_load(catalog: Catalog, placements: [Placement]) -> List<Stowed> {
-  claim succeeds == are_possible(catalog, loads_for(placements))
+  claim succeeds == history_allows_all(catalog, loads_for(placements))
   claim if succeeds { are_placed(catalog, placements, result) }
   claim if succeeds { is_left_by(loads_for(placements), result) }
   claim if fails Obstacle(obstacle) { stops_start(catalog, placements, obstacle) }
 
   var aboard = List<Stowed>()
   for at, placement in placements {
-    invariant are_possible(catalog, loads_for(placements[..at]))
+    invariant history_allows_all(catalog, loads_for(placements[..at]))
     invariant is_left_by(loads_for(placements[..at]), aboard)
 
     aboard = after(catalog, aboard, :step(:load(placement)))
@@ -142,9 +146,9 @@ fn starting_load(catalog: Catalog, placements: [Placement]) -> List<Stowed> {
 
 // Loading into a position that's taken is carried out, so that inspection reports the overlap.
 fn after(catalog: Catalog, aboard: [Stowed], action: Action) -> List<Stowed> {
-  claim succeeds == is_possible(catalog, aboard, action)
+  claim succeeds == hold_allows(catalog, aboard, action)
   claim if succeeds { follows(catalog, aboard, action, result) }
-  claim if fails Obstacle(obstacle) { blocks(catalog, aboard, action, obstacle) }
+  claim if fails Obstacle(obstacle) { hold_blocks(catalog, aboard, action, obstacle) }
 
   match action {
     :step(:load(Placement { container: name, position: position_name })) => {
@@ -160,7 +164,7 @@ fn after(catalog: Catalog, aboard: [Stowed], action: Action) -> List<Stowed> {
 }
 
 fn after_unloading(aboard: [Stowed], names: [Text]) -> List<Stowed> {
-  claim succeeds == can_take_off(aboard, names)
+  claim succeeds == hold_allows_unloading(aboard, names)
   claim if succeeds { result == without(aboard, names) }
   claim if fails Obstacle(obstacle) {
     obstacle is :not_aboard(missing) and is_first_missing(aboard, names, missing)
@@ -168,7 +172,7 @@ fn after_unloading(aboard: [Stowed], names: [Text]) -> List<Stowed> {
 
   var left = copy aboard
   for at, name in names {
-    invariant can_take_off(aboard, names[..at])
+    invariant hold_allows_unloading(aboard, names[..at])
     invariant left == without(aboard, names[..at])
 
     if not left.any(stowed => stowed.name == name) { fail Obstacle.not_aboard(name) }
@@ -237,7 +241,7 @@ pub spec fn moves_at(stops: [Stop], flies: Bool) -> [Move] {
     + stop.steps.map(step => Move { stop: stop.name, action: :step(step) })
 }
 
-spec fn moves_of(plan: Plan, catalog: Catalog) -> [Move] {
+pub spec fn moves_of(plan: Plan, catalog: Catalog) -> [Move] {
   moves_at(plan.stops, catalog.tanks is not none)
 }
 
@@ -254,18 +258,18 @@ spec fn are_placed(catalog: Catalog, placements: [Placement], aboard: [Stowed]) 
     and every i in 0..aboard.size { is_placed(catalog, placements[i], aboard[i]) }
 }
 
-spec fn is_possible(catalog: Catalog, aboard: [Stowed], action: Action) -> Bool {
+spec fn hold_allows(catalog: Catalog, aboard: [Stowed], action: Action) -> Bool {
   match action {
     :step(:load(placement)) => catalog.containers.has(placement.container)
       and catalog.positions.has(placement.position)
       and every stowed in aboard { stowed.name != placement.container }
-    :step(:unload(removal)) => can_take_off(aboard, removal.names())
+    :step(:unload(removal)) => hold_allows_unloading(aboard, removal.names())
     :step(:fuel(_)) | :takeoff | :landing(_) => true
   }
 }
 
 // Each is aboard, and is named only once.
-spec fn can_take_off(aboard: [Stowed], names: [Text]) -> Bool {
+spec fn hold_allows_unloading(aboard: [Stowed], names: [Text]) -> Bool {
   every at, name in names {
     not names[..at].has(name) and any stowed in aboard { stowed.name == name }
   }
@@ -306,7 +310,7 @@ spec fn are_partway(earlier: [Stowed], action: Action, holds: [PartwayHold]) -> 
 spec fn leads_to(catalog: Catalog, earlier: Stage, move: Move, later: Stage) -> Bool {
   later.move is some(made)
     and identical(made, move)
-    and is_possible(catalog, earlier.aboard, move.action)
+    and hold_allows(catalog, earlier.aboard, move.action)
     and follows(catalog, earlier.aboard, move.action, later.aboard)
     and are_partway(earlier.aboard, move.action, later.partway)
 }
@@ -325,7 +329,7 @@ pub spec fn are_stages_of(plan: Plan, catalog: Catalog, stages: [Stage]) -> Bool
 }
 
 // The last list that the plan has given once the step with this number is done.
-spec fn last_fuel(plan: Plan, catalog: Catalog, number: Int) -> FuelList? {
+pub spec fn last_fuel(plan: Plan, catalog: Catalog, number: Int) -> FuelList? {
   if not 0 < number <= moves_of(plan, catalog).size { return plan.fuel_kg }
   match moves_of(plan, catalog)[number - 1].action {
     :step(:fuel(fueling)) => fueling.fuel_kg
@@ -334,89 +338,10 @@ spec fn last_fuel(plan: Plan, catalog: Catalog, number: Int) -> FuelList? {
   }
 }
 
-// The rest says which plans can be carried out, from their steps alone and with no list of what's
-// aboard. The start counts as loading each of its containers in turn.
-
-spec fn loads_for(placements: [Placement]) -> [Action] {
-  placements.map(placement => Action.step(:load(placement)))
-}
-
-// All that has been done once the step with this number has.
-spec fn steps_through(plan: Plan, catalog: Catalog, number: Int) -> [Action] {
-  require 0 <= number <= moves_of(plan, catalog).size
-
-  loads_for(plan.aboard) + moves_of(plan, catalog)[..number].map(move => move.action)
-}
-
-// The last step to name the container loaded it.
-spec fn is_aboard(done: [Action], name: Text) -> Bool {
-  action = done.last() else return false
-  match action {
-    :step(:load(placement)) if placement.container == name => true
-    :step(:unload(removal)) if removal.names().has(name) => false
-    else => is_aboard(done[..done.size - 1], name)
-  }
-}
-
-spec fn is_left_by(done: [Action], aboard: [Stowed]) -> Bool {
-  every name: Text {
-    is_aboard(done, name) == any stowed in aboard { stowed.name == name }
-  }
-}
-
-// Each is still aboard when its turn comes.
-spec fn can_unload(done: [Action], names: [Text]) -> Bool {
-  every at, name in names { is_aboard(done, name) and not names[..at].has(name) }
-}
-
-spec fn can_follow(catalog: Catalog, done: [Action], action: Action) -> Bool {
-  match action {
-    :step(:load(placement)) => catalog.containers.has(placement.container)
-      and catalog.positions.has(placement.position)
-      and not is_aboard(done, placement.container)
-    :step(:unload(removal)) => can_unload(done, removal.names())
-    :step(:fuel(_)) | :takeoff | :landing(_) => true
-  }
-}
-
-spec fn are_possible(catalog: Catalog, steps: [Action]) -> Bool {
-  every i in 0..steps.size { can_follow(catalog, steps[..i], steps[i]) }
-}
-
-// The fuel that the plan has given by then, in grams. An aircraft without `flight` has none.
-spec fn last_grams(plan: Plan, catalog: Catalog, number: Int) -> Int {
-  if last_fuel(plan, catalog, number) is some(list) { listed_grams(list) } else { 0 }
-}
-
-spec fn gains_fuel(plan: Plan, catalog: Catalog, number: Int) -> Bool {
-  0 < number <= moves_of(plan, catalog).size
-    and moves_of(plan, catalog)[number - 1].action is :landing(_)
-    and last_grams(plan, catalog, number) > last_grams(plan, catalog, number - 1)
-}
-
-spec fn can_fuel_through(plan: Plan, catalog: Catalog, number: Int) -> Bool {
-  every i in 0..=number {
-    can_fill(catalog.tanks, last_fuel(plan, catalog, i)) and not gains_fuel(plan, catalog, i)
-  }
-}
-
-spec fn has_stray_fuel(plan: Plan, catalog: Catalog, stop: Int) -> Bool {
-  0 <= stop < plan.stops.size
-    and plan.stops[stop].landing_fuel_kg is not none
-    and (stop == 0 or catalog.tanks is none)
-}
-
-pub spec fn can_be_carried_out(plan: Plan, catalog: Catalog) -> Bool {
-  last = moves_of(plan, catalog).size
-  are_possible(catalog, steps_through(plan, catalog, last))
-    and can_fuel_through(plan, catalog, last)
-    and every stop in 0..plan.stops.size { not has_stray_fuel(plan, catalog, stop) }
-}
-
 // What the obstacle says about the step is true.
-spec fn stands_in_way(
+spec fn hold_blocks(
   catalog: Catalog,
-  done: [Action],
+  aboard: [Stowed],
   action: Action,
   obstacle: Obstacle,
 ) -> Bool {
@@ -427,81 +352,19 @@ spec fn stands_in_way(
     :unknown_position(name) => action is :step(:load(placement))
       and placement.position == name
       and not catalog.positions.has(name)
-    :already_aboard(name) =>
-      action is :step(:load(placement)) and placement.container == name and is_aboard(done, name)
-    :not_aboard(name) => action is :step(:unload(removal)) and any at, named in removal.names() {
-      named == name
-        and can_unload(done, removal.names()[..at])
-        and (not is_aboard(done, name) or removal.names()[..at].has(name))
-    }
-    :bad_fuel(_) | :gained_fuel(_, _) => false
-  }
-}
-
-// The same, judged by what's aboard.
-spec fn blocks(catalog: Catalog, aboard: [Stowed], action: Action, obstacle: Obstacle) -> Bool {
-  match obstacle {
     :already_aboard(name) => action is :step(:load(placement))
       and placement.container == name
       and any stowed in aboard { stowed.name == name }
     :not_aboard(name) =>
       action is :step(:unload(removal)) and is_first_missing(aboard, removal.names(), name)
-    else => stands_in_way(catalog, [], action, obstacle)
+    :bad_fuel(_) | :gained_fuel(_, _) => false
   }
 }
 
 spec fn is_first_missing(aboard: [Stowed], names: [Text], name: Text) -> Bool {
   any at, named in names {
     named == name
-      and can_take_off(aboard, names[..at])
+      and hold_allows_unloading(aboard, names[..at])
       and (names[..at].has(name) or every stowed in aboard { stowed.name != name })
-  }
-}
-
-spec fn is_first_obstacle(
-  catalog: Catalog,
-  done: [Action],
-  action: Action,
-  obstacle: Obstacle,
-) -> Bool {
-  are_possible(catalog, done) and stands_in_way(catalog, done, action, obstacle)
-}
-
-spec fn stops_start(catalog: Catalog, placements: [Placement], obstacle: Obstacle) -> Bool {
-  any at, placement in placements {
-    is_first_obstacle(catalog, loads_for(placements[..at]), :step(:load(placement)), obstacle)
-  }
-}
-
-// What the obstacle says about the fuel at the step with this number is true.
-spec fn stops_fueling(plan: Plan, catalog: Catalog, number: Int, obstacle: Obstacle) -> Bool {
-  match obstacle {
-    :bad_fuel(fault) => stops_filling(catalog.tanks, last_fuel(plan, catalog, number), fault)
-    :gained_fuel(takeoff, landing) => gains_fuel(plan, catalog, number)
-      and takeoff == last_grams(plan, catalog, number - 1)
-      and landing == last_grams(plan, catalog, number)
-    :unknown_container(_) | :unknown_position(_) | :already_aboard(_) | :not_aboard(_) => false
-  }
-}
-
-spec fn is_first_impossible(plan: Plan, catalog: Catalog, named: ImpossibleStep) -> Bool {
-  moves = moves_of(plan, catalog)
-  number = named.number
-  is_about_fuel = stops_fueling(plan, catalog, number, named.obstacle)
-  move = named.move
-    else return number == 0 and (is_about_fuel or stops_start(catalog, plan.aboard, named.obstacle))
-  if not 1 <= number <= moves.size { return false }
-
-  done = steps_through(plan, catalog, number - 1)
-  identical(move, moves[number - 1])
-    and are_possible(catalog, done)
-    and can_fuel_through(plan, catalog, number - 1)
-    and (is_about_fuel or stands_in_way(catalog, done, move.action, named.obstacle))
-}
-
-pub spec fn is_true_refusal(plan: Plan, catalog: Catalog, refusal: Refusal) -> Bool {
-  match refusal {
-    :impossible(step) => is_first_impossible(plan, catalog, step)
-    :stray_landing_fuel(stop) => has_stray_fuel(plan, catalog, stop)
   }
 }

@@ -3,12 +3,13 @@ import ./aircraft { Aircraft }
 import ./balance { total_weight }
 import ./cargo { Container }
 import ./flight { is_within_ramp_limit }
+import ./history { can_be_carried_out, is_true_refusal }
 import ./inspection {
   Inspection, inspect, is_inspection_of, is_safe, is_safe_without, unloading_adds_no_weight,
   unloading_breaks_only_balance,
 }
 import ./legs { has_leg, no_leg_is_skipped }
-import ./plan { Catalog, Plan, Stage, are_stages_of, can_be_carried_out, is_true_refusal, without }
+import ./plan { Catalog, Plan, Stage, are_stages_of, without }
 import ./refusal { Refusal }
 import ./segregation { Table }
 
