@@ -4,7 +4,7 @@ import ./balance { Mass, are_all_weighed, total_moment, total_weight, weigh }
 import ./cargo { Stowed }
 import ./envelope { Excursion, find_excursion, is_in_envelope, is_true_excursion }
 import ./fuel { Fuel }
-import ./plan { Stage }
+import ./stages { Stage }
 import ./units { Grams, Weight }
 
 // `ramp` is the aircraft on the ground, and `zero_fuel` is a takeoff's cargo with empty tanks.

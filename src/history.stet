@@ -4,8 +4,9 @@
 // `hold_allows` and `hold_blocks` that describe the code, and mustn't be merged with them.
 import ./cargo { Stowed }
 import ./fuel { can_fill, listed_grams, stops_filling }
-import ./plan { Action, Catalog, Placement, Plan, last_fuel, moves_of }
+import ./plan { Placement, Plan }
 import ./refusal { ImpossibleStep, Obstacle, Refusal }
+import ./stages { Action, Catalog, last_fuel, moves_of }
 
 // The start counts as loading each of its containers in turn.
 pub spec fn loads_for(placements: [Placement]) -> [Action] {

@@ -7,11 +7,12 @@ import ./flight {
 }
 import ./fuel { Fuel }
 import ./geometry { share_room }
-import ./plan { PartwayHold, Stage, without }
+import ./hold { PartwayHold, without }
 import ./segregation {
   ClassPair, Conflict, Table, are_listed, are_segregated, is_conflict_between, is_conflict_within,
   is_in_conflict, is_unlisted, may_share_container, speaks_for,
 }
+import ./stages { Stage }
 
 // A broken rule, and the one or two containers that break it.
 pub type Breach =

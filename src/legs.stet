@@ -1,6 +1,7 @@
 // The flights between a plan's stops, and the one after its last stop that it can't give.
 import ./fuel { is_fuel_of }
-import ./plan { Catalog, Move, Plan, Stage, Stop, are_stages_of, moves_at }
+import ./plan { Plan, Stop }
+import ./stages { Catalog, Move, Stage, are_stages_of, moves_at }
 
 // A plan can't say whether the aircraft flies on, so this goes by the last thing that it does other
 // than unload.

@@ -5,6 +5,7 @@ import ./plan { Step }
 import ./samples {
   fuel_of, fuel_to, leg_inputs, load, report_on, sample_tanks, unload, unload_list,
 }
+import ./stages { play_out }
 import ./verdict { Inputs }
 
 test "every leg is flown, even from a stop with no steps or to one of the same name" {
@@ -14,7 +15,7 @@ test "every leg is flown, even from a stop with no steps or to one of the same n
     Stop { name: "LIS", landing_fuel_kg: fuel_of(1, 1), steps: [] },
   ]
   catalog = Catalog { containers: Map(), positions: Map(), tanks: sample_tanks() }
-  stages = Plan { fuel_kg: fuel_of(2, 3), stops }.stages(catalog)
+  stages = play_out(Plan { fuel_kg: fuel_of(2, 3), stops }, catalog)
   expect stages.map(stage => stage.fuel.grams) == [5000, 5000, 5000, 9000, 9000, 2000]
   expect stages.filter_map(stage => stage.move) == [
     Move { stop: "FRA", action: :takeoff },

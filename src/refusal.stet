@@ -1,6 +1,6 @@
 // Why a plan that has been read gets no verdict, and the message that says so.
 import ./fuel { FuelFault, TankFault }
-import ./plan { Move }
+import ./stages { Move }
 import ./units { Grams }
 import ./wording { grams_as_kg, step_label }
 

@@ -7,8 +7,8 @@ import ./cargo { LimitBreach, Stowed }
 import ./flight { StateBreach }
 import ./inspection { Breach, Inspection, Upset }
 import ./legs { lands_and_then_only_unloads, may_fly_on }
-import ./plan { Move, Stage }
 import ./segregation { Conflict }
+import ./stages { Move, Stage }
 import ./units { Meters }
 import ./verdict { Inputs, Verdict }
 import ./wording { describe, grams_as_kg, meters, step_label }

@@ -4,9 +4,10 @@ import ./aircraft { Aircraft, Envelope, EnvelopePoint, Flight, Position, Range, 
 import ./cargo { Classes, Container, Dimensions, Stowage, Stowed }
 import ./fuel { FuelList }
 import ./geometry { Space, Span }
-import ./plan { Catalog, Fueling, Names, Placement, Plan, Removal, Step, Stop }
+import ./plan { Fueling, Names, Placement, Plan, Removal, Step, Stop }
 import ./report
 import ./segregation { Table }
+import ./stages { Catalog, play_out }
 import ./units { Coordinate, FuelWeight, Weight }
 import ./verdict { Inputs, judge }
 
@@ -145,6 +146,6 @@ pub fn passed_stages(inputs: Inputs) -> List<Bool> {
 // Lists what's aboard at each stage, as in "A@P2 B@P4".
 pub fn loads_of(plan: Plan) -> List<Text> {
   containers: Map<Text, Container> = Map.of_pairs([("A", container_of(1)), ("B", container_of(2))])
-  stages = plan.stages(Catalog { containers, positions: sample_aircraft().positions })
+  stages = play_out(plan, Catalog { containers, positions: sample_aircraft().positions })
   stages.map(stage => stage.aboard.map(stowed => "{stowed.name}@{stowed.position_name}").join(" "))
 }

@@ -4,14 +4,16 @@ import ./balance { total_weight }
 import ./cargo { Container }
 import ./flight { is_within_ramp_limit }
 import ./history { can_be_carried_out, is_true_refusal }
+import ./hold { without }
 import ./inspection {
   Inspection, inspect, is_inspection_of, is_safe, is_safe_without, unloading_adds_no_weight,
   unloading_breaks_only_balance,
 }
 import ./legs { has_leg, no_leg_is_skipped }
-import ./plan { Catalog, Plan, Stage, are_stages_of, without }
+import ./plan { Plan }
 import ./refusal { Refusal }
 import ./segregation { Table }
+import ./stages { Catalog, Stage, are_stages_of, play_out }
 
 // The contents of the four files.
 pub data Inputs { aircraft: Aircraft, table: Table, containers: Map<Text, Container>, plan: Plan }
@@ -113,7 +115,7 @@ pub fn judge(inputs: Inputs) -> Verdict {
     }
   }
 
-  stages = inputs.plan.stages(inputs.catalog())
+  stages = play_out(inputs.plan, inputs.catalog())
   prove every stop in 1..inputs.plan.stops.size {
     if inputs.aircraft.flight is not none { has_leg(inputs.plan, inputs.catalog(), stages, stop) }
   } by {

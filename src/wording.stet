@@ -1,6 +1,6 @@
 // The words for steps and amounts, which the report and the message for a refusal share.
 import ./fuel { fuel_grams }
-import ./plan { Action, Move }
+import ./stages { Action, Move }
 import ./units { Grams, Meters }
 
 pub fn step_label(number: Int, move: Move?) -> Text {

@@ -1,3 +1,4 @@
+import json
 import ./samples { loads_of }
 
 test "cargo stays aboard from stop to stop, and may come back in another position" {
