@@ -1,9 +1,12 @@
 // What one step does to the containers aboard.
 import ./cargo { Stowage, Stowed }
 import ./history { history_allows_all, is_left_by, loads_for, stops_start }
-import ./plan { Placement }
+import ./plan { Names, Placement }
 import ./refusal { Obstacle }
 import ./stages { Action, Catalog }
+
+// What a step leaves aboard, and what was aboard on the way if it unloads a list.
+pub data Hold { aboard: List<Stowed>, partway: List<PartwayHold> = [] }
 
 // A list's containers come off one at a time. This is the hold after one of them, other than the
 // last.
@@ -20,16 +23,17 @@ pub fn starting_load(catalog: Catalog, placements: [Placement]) -> List<Stowed> 
     invariant history_allows_all(catalog, loads_for(placements[..at]))
     invariant is_left_by(loads_for(placements[..at]), aboard)
 
-    aboard = after(catalog, aboard, :step(:load(placement)))
+    aboard = hold_after(catalog, aboard, :step(:load(placement))).aboard
   }
 
   aboard
 }
 
 // Loading into a position that's taken is carried out, so that inspection reports the overlap.
-pub fn after(catalog: Catalog, aboard: [Stowed], action: Action) -> List<Stowed> {
+pub fn hold_after(catalog: Catalog, aboard: [Stowed], action: Action) -> Hold {
   claim succeeds == hold_allows(catalog, aboard, action)
-  claim if succeeds { follows(catalog, aboard, action, result) }
+  claim if succeeds { follows(catalog, aboard, action, result.aboard) }
+  claim if succeeds { are_partway(aboard, action, result.partway) }
   claim if fails Obstacle(obstacle) { hold_blocks(catalog, aboard, action, obstacle) }
 
   match action {
@@ -38,53 +42,38 @@ pub fn after(catalog: Catalog, aboard: [Stowed], action: Action) -> List<Stowed>
       position =
         catalog.positions.get(position_name) else fail Obstacle.unknown_position(position_name)
       if aboard.any(stowed => stowed.name == name) { fail Obstacle.already_aboard(name) }
-      aboard + [Frozen.of(Stowage { name, container, position_name, position })]
+      Hold { aboard: aboard + [Frozen.of(Stowage { name, container, position_name, position })] }
     }
-    :step(:unload(removal)) => after_unloading(aboard, removal.names())
-    :step(:fuel(_)) | :takeoff | :landing(_) => copy aboard
+    :step(:unload(removal)) => unload_in_turn(aboard, removal.names())
+    :step(:fuel(_)) | :takeoff | :landing(_) => Hold { aboard }
   }
 }
 
-fn after_unloading(aboard: [Stowed], names: [Text]) -> List<Stowed> {
+fn unload_in_turn(aboard: [Stowed], names: Names) -> Hold {
   claim succeeds == hold_allows_unloading(aboard, names)
-  claim if succeeds { result == without(aboard, names) }
+  claim if succeeds { result.aboard == without(aboard, names) }
+  claim if succeeds { are_partway_through(aboard, names, result.partway) }
   claim if fails Obstacle(obstacle) {
     obstacle is :not_aboard(missing) and is_first_missing(aboard, names, missing)
   }
 
-  var left = copy aboard
+  var left = copy aboard, partway = List<PartwayHold>()
   for at, name in names {
     invariant hold_allows_unloading(aboard, names[..at])
     invariant left == without(aboard, names[..at])
+    invariant are_partway_through(aboard, names[..at], partway)
 
     if not left.any(stowed => stowed.name == name) { fail Obstacle.not_aboard(name) }
     proof one_more_off(aboard, names, at)
-    left = left.filter(stowed => stowed.name != name)
-  }
-
-  left
-}
-
-pub fn partway_through(aboard: [Stowed], action: Action) -> List<PartwayHold> {
-  claim are_partway(aboard, action, result)
-
-  :step(:unload(removal)) = action else return []
-  names = removal.names()
-  var holds = List<PartwayHold>()
-  for at, name in names[..names.size - 1] {
-    invariant every i, hold in holds {
-      hold.last_off == names[i] and hold.aboard == without(aboard, names[..i + 1])
+    rest = left.filter(stowed => stowed.name != name)
+    if at > 0 {
+      partway.push(PartwayHold { last_off: names[at - 1], aboard: left })
     }
 
-    proof one_more_off(aboard, names, at)
-    earlier: [Stowed] = if holds.last() is some(hold) { hold.aboard } else { aboard }
-    holds.push(PartwayHold {
-      last_off: name,
-      aboard: earlier.filter(stowed => stowed.name != name),
-    })
+    left = rest
   }
 
-  holds
+  Hold { aboard: left, partway }
 }
 
 // What follows is for claims. It goes by what's aboard, where history.stet goes by the steps alone.
@@ -173,11 +162,15 @@ pub spec fn follows(catalog: Catalog, earlier: [Stowed], action: Action, later: 
   }
 }
 
-// There's a hold after each of an unload's containers but the last, in order, and no other.
+// Only an unload has holds on the way.
 pub spec fn are_partway(earlier: [Stowed], action: Action, holds: [PartwayHold]) -> Bool {
   :step(:unload(removal)) = action else return holds.is_empty()
-  names = removal.names()
-  holds.size == names.size - 1 and every at, hold in holds {
+  are_partway_through(earlier, removal.names(), holds)
+}
+
+// There's a hold after each of the containers but the last, in order, and no other.
+spec fn are_partway_through(earlier: [Stowed], names: [Text], holds: [PartwayHold]) -> Bool {
+  holds.size == max(names.size - 1, 0) and every at, hold in holds {
     hold.last_off == names[at] and hold.aboard == without(earlier, names[..at + 1])
   }
 }

@@ -7,7 +7,7 @@ import ./history {
   is_true_refusal, steps_through,
 }
 import ./hold {
-  PartwayHold, after, are_partway, are_placed, follows, hold_allows, partway_through, starting_load,
+  Hold, PartwayHold, are_partway, are_placed, follows, hold_after, hold_allows, starting_load,
 }
 import ./plan { Plan, Step, Stop }
 import ./refusal { ImpossibleStep, Obstacle, Refusal }
@@ -65,7 +65,7 @@ pub fn play_out(plan: Plan, catalog: Catalog) -> List<Stage> {
     prove hold_allows(catalog, stages[at].aboard, move.action)
       == history_allows(catalog, done, move.action)
 
-    aboard = after(catalog, stages[at].aboard, move.action) catch obstacle {
+    Hold { aboard, partway } = hold_after(catalog, stages[at].aboard, move.action) catch obstacle {
       fail Refusal.impossible(ImpossibleStep { number: at + 1, move, obstacle })
     }
 
@@ -73,7 +73,6 @@ pub fn play_out(plan: Plan, catalog: Catalog) -> List<Stage> {
       fail Refusal.impossible(ImpossibleStep { number: at + 1, move, obstacle })
     }
 
-    partway = partway_through(stages[at].aboard, move.action)
     stages.push(Stage { move, fuel, aboard, partway })
   }
 
