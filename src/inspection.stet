@@ -107,13 +107,15 @@ fn own_breaches(table: Table, stowed: Stowed) -> List<Breach> {
 }
 
 fn pair_breaches(table: Table, a: Stowed, b: Stowed) -> List<Breach> {
+  claim every breach in result { is_pair_breach(table, a, b, breach) }
+  claim names_pair_breaches(table, a, b, result)
+
+  // This follows from those two, but `inspect` needs it spelled out to prove that a stage with no
+  // breach is safe. It can leave out an unlisted class, which `own_breaches` has already failed.
   claim if are_listed(table, a.container.classes.names)
       and are_listed(table, b.container.classes.names) {
     result.is_empty() == are_safe_together(table, a, b)
   }
-
-  claim every breach in result { is_pair_breach(table, a, b, breach) }
-  claim names_pair_breaches(table, a, b, result)
 
   var breaches = List<Breach>()
   if a.position.space_m.overlaps(b.position.space_m) { breaches.push(:overlap(a, b)) }

@@ -99,11 +99,6 @@ fn class_pairs(firsts: [Text], seconds: [Text]) -> List<ClassPair> {
 }
 
 pub fn Table.conflicts_between(self, a: Stowed, b: Stowed) -> List<Conflict> {
-  claim if are_listed(self, a.container.classes.names)
-      and are_listed(self, b.container.classes.names) {
-    result.is_empty() == are_segregated(self, a, b)
-  }
-
   claim every conflict in result { is_conflict_between(self, a, b, conflict) }
   claim every first in a.container.classes.names {
     every second in b.container.classes.names {
@@ -123,10 +118,6 @@ pub fn Table.conflicts_between(self, a: Stowed, b: Stowed) -> List<Conflict> {
 
 // Different classes in one container have no distance between them.
 pub fn Table.conflicts_within(self, stowed: Stowed) -> List<Conflict> {
-  claim if are_listed(self, stowed.container.classes.names) {
-    result.is_empty() == may_share_container(self, stowed)
-  }
-
   claim every conflict in result { is_conflict_within(self, stowed, conflict) }
   claim every first in stowed.container.classes.names {
     every second in stowed.container.classes.names {
@@ -168,27 +159,31 @@ spec fn entry(table: Table, row: Text, column: Text) -> Distance? {
   if table.separation_m.get(row) is some(entries) { entries.get(column) } else { none }
 }
 
-// The table has an entry for classes a and b, and the spaces meet each entry that it has.
-pub spec fn allows(table: Table, a: Text, a_space: Space, b: Text, b_space: Space) -> Bool {
-  (entry(table, a, b) is not none or entry(table, b, a) is not none)
-    and (if entry(table, a, b) is some(least) { are_apart(a_space, b_space, least) } else { true })
-    and (if entry(table, b, a) is some(least) { are_apart(a_space, b_space, least) } else { true })
+// The table has an entry for the pair, and the spaces meet each entry that it has.
+spec fn allows(table: Table, pair: ClassPair, here: Space, there: Space) -> Bool {
+  forward = entry(table, pair.first, pair.second)
+  backward = entry(table, pair.second, pair.first)
+  has_entry(table, pair)
+    and (if forward is some(least) { are_apart(here, there, least) } else { true })
+    and (if backward is some(least) { are_apart(here, there, least) } else { true })
 }
 
 // This says nothing of "strictest": every class of one has to be allowed with every class of the
 // other.
 pub spec fn are_segregated(table: Table, a: Stowed, b: Stowed) -> Bool {
-  every a_class in a.container.classes.names {
-    every b_class in b.container.classes.names {
-      allows(table, a_class, a.position.space_m, b_class, b.position.space_m)
+  every first in a.container.classes.names {
+    every second in b.container.classes.names {
+      allows(table, ClassPair { first, second }, a.position.space_m, b.position.space_m)
     }
   }
 }
 
 pub spec fn may_share_container(table: Table, stowed: Stowed) -> Bool {
   space = stowed.position.space_m
-  every a in stowed.container.classes.names {
-    every b in stowed.container.classes.names { a == b or allows(table, a, space, b, space) }
+  every first in stowed.container.classes.names {
+    every second in stowed.container.classes.names {
+      first == second or allows(table, ClassPair { first, second }, space, space)
+    }
   }
 }
 
@@ -201,10 +196,17 @@ spec fn has_entry(table: Table, pair: ClassPair) -> Bool {
     or entry(table, pair.second, pair.first) is not none
 }
 
-// The pair isn't allowed, and that's not just because a class is unlisted.
+// The pair needs a segregation failure. With no entry, that's only so if both classes are listed,
+// since an unlisted class is a failure of its own.
+//
+// An entry counts even if it names a class with no row. That never happens in the command, which
+// refuses such a table as it's read, but these claims are about any Table.
 pub spec fn is_in_conflict(table: Table, pair: ClassPair, here: Space, there: Space) -> Bool {
-  not allows(table, pair.first, here, pair.second, there)
-    and (is_listed_pair(table, pair) or has_entry(table, pair))
+  if has_entry(table, pair) {
+    not allows(table, pair, here, there)
+  } else {
+    is_listed_pair(table, pair)
+  }
 }
 
 spec fn is_largest_entry(table: Table, pair: ClassPair, distance: Distance) -> Bool {
