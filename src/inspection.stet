@@ -1,13 +1,10 @@
 // Applies every rule to one stage.
 import ./aircraft { Aircraft }
-import ./balance { Balance, balance_of, is_balanced, is_true_balance, total_weight }
+import ./balance { Balance, balance_of, is_balanced, is_true_balance }
 import ./cargo { LimitBreach, Stowed, breaks_limit, is_within_limits, limit_breaches }
-import ./flight {
-  StateBreach, are_state_breaches_of, is_within_flight_limits, is_within_ramp_limit, state_breaches,
-}
-import ./fuel { Fuel }
+import ./flight { StateBreach, are_state_breaches_of, is_within_flight_limits, state_breaches }
 import ./geometry { share_room }
-import ./hold { PartwayHold, without }
+import ./hold { PartwayHold }
 import ./segregation {
   ClassPair, Conflict, Table, are_listed, are_segregated, is_conflict_between, is_conflict_within,
   is_in_conflict, is_unlisted, may_share_container, speaks_for,
@@ -81,7 +78,7 @@ pub fn inspect(aircraft: Aircraft, table: Table, stage: Stage) -> Inspection {
 }
 
 // Balance is the only rule that taking a container off can break, so it's the only one checked
-// here.
+// here. lists.stet proves that that's enough.
 fn find_upsets(aircraft: Aircraft, stage: Stage) -> List<Upset> {
   claim result.is_empty() == stays_balanced(aircraft, stage)
   claim are_upsets_of(aircraft, stage, result)
@@ -137,7 +134,7 @@ spec fn are_safe_together(table: Table, a: Stowed, b: Stowed) -> Bool {
 }
 
 // Each of the first `count` containers is safe by itself, and with every one before it.
-spec fn are_first_safe(table: Table, aboard: [Stowed], count: Int) -> Bool {
+pub spec fn are_first_safe(table: Table, aboard: [Stowed], count: Int) -> Bool {
   every j in 0..min(count, aboard.size) {
     is_safe_alone(table, aboard[j])
       and every i in 0..j { are_safe_together(table, aboard[i], aboard[j]) }
@@ -153,37 +150,6 @@ pub spec fn is_safe(aircraft: Aircraft, table: Table, stage: Stage) -> Bool {
     and stays_balanced(aircraft, stage)
     and are_first_safe(table, stage.aboard, stage.aboard.size)
     and is_within_flight_limits(aircraft, stage)
-}
-
-// With these containers off, what's left of the stage's load breaks no rule.
-pub spec fn is_safe_without(aircraft: Aircraft, table: Table, stage: Stage, names: [Text]) -> Bool {
-  left = without(stage.aboard, names)
-  is_balanced(aircraft, stage.fuel, left)
-    and are_first_safe(table, left, left.size)
-    and is_within_ramp_limit(aircraft, stage.fuel, left)
-}
-
-// These two are why only the balance has to be checked partway through a list.
-pub proof fn unloading_breaks_only_balance(table: Table, aboard: [Stowed], names: [Text]) {
-  require are_first_safe(table, aboard, aboard.size)
-  claim are_first_safe(table, without(aboard, names), without(aboard, names).size)
-
-  if aboard.size > 0 {
-    unloading_breaks_only_balance(table, aboard[..aboard.size - 1], names)
-  }
-}
-
-pub proof fn unloading_adds_no_weight(
-  aircraft: Aircraft,
-  fuel: Fuel,
-  aboard: [Stowed],
-  names: [Text],
-) {
-  claim total_weight(aircraft, fuel, without(aboard, names)) <= total_weight(aircraft, fuel, aboard)
-
-  if aboard.size > 0 {
-    unloading_adds_no_weight(aircraft, fuel, aboard[..aboard.size - 1], names)
-  }
 }
 
 spec fn is_own_breach(table: Table, stowed: Stowed, breach: Breach) -> Bool {

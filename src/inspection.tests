@@ -1,3 +1,4 @@
+import ./fuel { Fuel }
 import ./samples { container_of, sample_aircraft, sample_table, stowed_at }
 
 fn inspect_sample(aboard: [Stowed]) -> Inspection {

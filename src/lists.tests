@@ -9,7 +9,7 @@ import ./samples {
   report_on, sample_inputs, seesaw, unload_list,
 }
 import ./units { FuelWeight }
-import ./verdict { Inputs, judge }
+import ./verdict { judge }
 
 const full_hold = `
   "aboard": [

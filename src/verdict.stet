@@ -2,14 +2,10 @@
 import ./aircraft { Aircraft }
 import ./balance { total_weight }
 import ./cargo { Container }
-import ./flight { is_within_ramp_limit }
 import ./history { can_be_carried_out, is_true_refusal }
-import ./hold { without }
-import ./inspection {
-  Inspection, inspect, is_inspection_of, is_safe, is_safe_without, unloading_adds_no_weight,
-  unloading_breaks_only_balance,
-}
+import ./inspection { Inspection, inspect, is_inspection_of, is_safe }
 import ./legs { has_leg, no_leg_is_skipped }
+import ./lists { no_list_hides_a_failure, unloads_safely }
 import ./plan { Plan }
 import ./refusal { Refusal }
 import ./segregation { Table }
@@ -23,7 +19,7 @@ pub type Verdict { pub readonly stages: List<Stage>, pub readonly inspections: L
 
 pub fn Verdict.passes(self) -> Bool { @inspections.all(inspection => inspection.passes()) }
 
-fn Inputs.catalog(self) -> Catalog {
+pub fn Inputs.catalog(self) -> Catalog {
   claim identical(result.containers, @containers)
     and identical(result.positions, @aircraft.positions)
     and identical(result.tanks, @aircraft.flight?.tanks)
@@ -134,56 +130,6 @@ pub fn judge(inputs: Inputs) -> Verdict {
 
 // What follows is for claims.
 
-spec fn are_all_safe(inputs: Inputs, stages: [Stage]) -> Bool {
+pub spec fn are_all_safe(inputs: Inputs, stages: [Stage]) -> Bool {
   every stage in stages { is_safe(inputs.aircraft, inputs.table, stage) }
-}
-
-// This goes by the step's own names, and not by the partway holds that the stage has.
-spec fn unloads_safely(inputs: Inputs, earlier: Stage, later: Stage) -> Bool {
-  some(:step(:unload(removal))) = later.move?.action else return true
-  names = removal.names()
-  every count in 1..=names.size {
-    is_safe_without(inputs.aircraft, inputs.table, earlier, names[..count])
-  }
-}
-
-// A landing isn't held to the ramp limit, but it's no heavier than the aircraft last was on the
-// ground.
-proof fn no_stage_is_over_ramp_limit(inputs: Inputs, stages: [Stage], number: Int) {
-  require can_be_carried_out(inputs.plan, inputs.catalog()),
-    are_stages_of(inputs.plan, inputs.catalog(), stages),
-    are_all_safe(inputs, stages),
-    0 <= number < stages.size
-  claim is_within_ramp_limit(inputs.aircraft, stages[number].fuel, stages[number].aboard)
-
-  if number > 0 { no_stage_is_over_ramp_limit(inputs, stages, number - 1) }
-}
-
-proof fn no_list_hides_a_failure(inputs: Inputs, stages: [Stage], number: Int) {
-  require can_be_carried_out(inputs.plan, inputs.catalog()),
-    are_stages_of(inputs.plan, inputs.catalog(), stages),
-    are_all_safe(inputs, stages),
-    1 <= number < stages.size
-  claim unloads_safely(inputs, stages[number - 1], stages[number])
-
-  if stages[number].move?.action is some(:step(:unload(removal))) {
-    names = removal.names()
-    no_stage_is_over_ramp_limit(inputs, stages, number - 1)
-    prove stages[number].fuel == stages[number - 1].fuel
-    prove every count in 1..=names.size {
-      is_safe_without(inputs.aircraft, inputs.table, stages[number - 1], names[..count])
-    } by {
-      unloading_breaks_only_balance(inputs.table, stages[number - 1].aboard, names[..count])
-      unloading_adds_no_weight(
-        inputs.aircraft,
-        stages[number].fuel,
-        stages[number - 1].aboard,
-        names[..count],
-      )
-      prove if count < names.size {
-        stages[number].partway[count - 1].aboard
-          == without(stages[number - 1].aboard, names[..count])
-      }
-    }
-  }
 }
