@@ -94,8 +94,8 @@ fn read_inputs(options: Options) -> Inputs {
 fn run(options: Options) -> u8 {
   claim fails == (read_inputs failed or judge failed or io.write_stdout failed)
 
-  // A code is only given once the whole report has been printed, and it's that report's verdict.
-  // The numbers are written out, so that this checks the constants too.
+  // No verdict without its report: a code is only given once the whole report has been printed, and
+  // it's that report's verdict. The numbers are written out, so that this checks the constants too.
   claim if succeeds {
     any judge(inputs) returned verdict {
       io.printed() == report.write(inputs, verdict).bytes

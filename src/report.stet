@@ -27,7 +27,7 @@ data Failure { rule: Text, containers: List<Stowed>, detail: Text }
 
 // A table of the stages, a line for each failure at each stage, and last the verdict.
 pub fn write(inputs: Inputs, verdict: Verdict) -> Text {
-  // No failure is left out, and nothing else is put in.
+  // Every failure is named: none that `failures` gives is left out, and nothing else is put in.
   claim result.bytes
     == stage_table(inputs.aircraft, verdict).bytes
       + ['\n']
@@ -94,7 +94,8 @@ fn center(balance: Balance) -> Text {
 fn ending(inputs: Inputs, verdict: Verdict) -> Text {
   claim result.ends_with(line(summary(verdict)))
 
-  // With `flight`, only a plan that ends by landing and unloading gets its summary with no warning.
+  // An unchecked takeoff is warned of: with `flight`, only a plan that ends by landing and
+  // unloading gets its summary with no warning.
   claim if inputs.aircraft.flight is not none and not lands_and_then_only_unloads(verdict.stages) {
     result.ends_with(line(takeoff_warning(verdict)) + line(summary(verdict)))
   }
