@@ -23,6 +23,14 @@ pub fn describe(action: Action) -> Text {
 
 pub fn meters(length: Meters) -> Text { "{length} m".without_trailing_zeros() }
 
+// Exact, with no trailing zeros. Leaving them out is quicker than trimming them, in a long report.
 pub fn grams_as_kg(grams: Grams) -> Text {
-  "{grams / 1000}.{Int(grams % 1000).zero_pad(3)} kg".without_trailing_zeros()
+  var text = "{grams / 1000}", fraction = Int(grams % 1000)
+  if fraction != 0 { text.push('.') }
+  for place in [100, 10, 1] {
+    if fraction != 0 { text.add_int(fraction / place) }
+    fraction %= place
+  }
+
+  text + " kg"
 }
