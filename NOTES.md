@@ -4,6 +4,8 @@
 None.
 
 ## Rules that must always hold
+The code uses these names too, starting from src/rules.stet.
+
 - **Every stage counts.** A plan passes only if every stage passes: the start, the state after each
   step and, with `flight`, each takeoff and landing. A safe plan isn't refused.
 - **Never out of balance.** The aircraft is never called balanced when its center of gravity is outside

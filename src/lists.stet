@@ -1,8 +1,7 @@
 // The whole argument that a list of containers hides nothing. All of it is for claims.
 //
 // Partway through a list, `inspect` checks only the balance. That's enough, because the stage
-// before the list was safe, and taking containers off adds no weight and breaks no rule of the
-// rest.
+// before the list was safe, and taking containers off adds no weight and breaks no other rule.
 import ./aircraft { Aircraft }
 import ./balance { is_balanced, total_weight }
 import ./cargo { Stowed }
