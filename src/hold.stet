@@ -61,6 +61,8 @@ fn unload_in_turn(aboard: [Stowed], names: Names) -> Hold {
   for at, name in names {
     invariant hold_allows_unloading(aboard, names[..at])
     invariant left == without(aboard, names[..at])
+
+    // A hold is only kept once another container follows it off, so the last is never among them.
     invariant are_partway_through(aboard, names[..at], partway)
 
     if not left.any(stowed => stowed.name == name) { fail Obstacle.not_aboard(name) }

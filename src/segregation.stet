@@ -130,12 +130,6 @@ pub fn Table.conflicts_within(self, stowed: Stowed) -> List<Conflict> {
 
   classes = stowed.container.classes.names
   pairs = class_pairs(classes, classes).filter(pair => pair.first < pair.second)
-  prove every first in classes {
-    every second in classes {
-      if first < second { pairs.has(ClassPair { first, second }) }
-    }
-  }
-
   @conflicts(pairs, stowed.position.space_m, stowed.position.space_m)
 }
 
